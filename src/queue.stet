@@ -1,0 +1,30 @@
+// A cluster and its jobs at one moment. Every time is a number of minutes from that moment.
+
+// The old scheduler keeps its numbers in C ints.
+pub type Count = Int where 0 <= it <= 2_147_483_647
+pub type Positive = Int where 1 <= it <= 2_147_483_647
+
+// Memory is in megabytes.
+pub data Amount { cores: Count, memory: Count }
+
+pub data Machine { name: Text, capacity: Amount }
+
+// `machines` are positions in the queue's list of machines, and `need` is held on each of them.
+pub data RunningJob { name: Text, machines: List<Size>, need: Amount, minutes_left: Positive }
+
+// Asks for `need` on each of `machine_count` different machines.
+pub data WaitingJob { name: Text, machine_count: Positive, need: Amount, time_limit: Positive }
+
+pub data Queue {
+  machines: List<Machine>,
+  running: List<RunningJob>,
+  waiting: List<WaitingJob>,  // The oldest is first.
+}
+
+pub fn Amount.covers(self, need: Amount) -> Bool { need.cores <= @cores and need.memory <= @memory }
+
+pub fn Amount.minus(self, need: Amount) -> Amount {
+  require @covers(need)
+
+  Amount { cores: @cores - need.cores, memory: @memory - need.memory }
+}
