@@ -28,3 +28,9 @@ pub fn Amount.minus(self, need: Amount) -> Amount {
 
   Amount { cores: @cores - need.cores, memory: @memory - need.memory }
 }
+
+// A waiting job that starts now. `job` is its position in the queue's list of waiting jobs.
+pub data Start { job: Size, machines: List<Size> }
+
+// The promise that a waiting job can start on these machines at minute `at`.
+pub data Reservation { job: Size, machines: List<Size>, at: Positive }
