@@ -19,6 +19,10 @@ pub fn Room.minus(self, need: Amount, outlasts_gap: Bool) -> Room {
   Room { now: @now.minus(need), later: if outlasts_gap { @later.minus(need) } else { @later } }
 }
 
+pub fn Room.plus(self, need: Amount, outlasts_gap: Bool) -> Room {
+  Room { now: @now.plus(need), later: if outlasts_gap { @later.plus(need) } else { @later } }
+}
+
 pub type Plan {
   pub readonly queue: Frozen<Queue>,
   pub readonly reservation: Reservation?,

@@ -7,13 +7,16 @@ pub type Positive = Int where 1 <= it <= 2_147_483_647
 // Memory is in megabytes.
 pub data Amount { cores: Count, memory: Count }
 
+// What a job needs of one machine. Every job uses a core, so starting one always leaves fewer idle.
+pub type Need = Amount where it.cores >= 1
+
 pub data Machine { name: Text, capacity: Amount }
 
 // `machines` are positions in the queue's list of machines, and `need` is held on each of them.
-pub data RunningJob { name: Text, machines: List<Size>, need: Amount, minutes_left: Positive }
+pub data RunningJob { name: Text, machines: List<Size>, need: Need, minutes_left: Positive }
 
 // Asks for `need` on each of `machine_count` different machines.
-pub data WaitingJob { name: Text, machine_count: Positive, need: Amount, time_limit: Positive }
+pub data WaitingJob { name: Text, machine_count: Positive, need: Need, time_limit: Positive }
 
 pub data Queue {
   machines: List<Machine>,
@@ -27,6 +30,10 @@ pub fn Amount.minus(self, need: Amount) -> Amount {
   require @covers(need)
 
   Amount { cores: @cores - need.cores, memory: @memory - need.memory }
+}
+
+pub fn Amount.plus(self, need: Amount) -> Amount {
+  Amount { cores: @cores + need.cores, memory: @memory + need.memory }
 }
 
 // A waiting job that starts now. `job` is its position in the queue's list of waiting jobs.

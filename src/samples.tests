@@ -6,13 +6,13 @@ pub fn machine(name: Str, cores: Count, memory: Count) -> Machine {
   Machine { name, capacity: Amount { cores, memory } }
 }
 
-pub fn running(on: [Size], cores: Count, memory: Count, minutes_left: Positive) -> RunningJob {
+pub fn running(on: [Size], cores: Positive, memory: Count, minutes_left: Positive) -> RunningJob {
   RunningJob { name: "running", machines: on, need: Amount { cores, memory }, minutes_left }
 }
 
 pub fn waiting(
   name: Str,
-  cores: Count,
+  cores: Positive,
   memory: Count,
   time_limit: Positive,
   machine_count: Positive = 1,

@@ -1,0 +1,238 @@
+// Finds the set of jobs that uses the most cores in some rooms, by branch and bound.
+//
+// A piece is one job's share of one machine. The search adds pieces in order of shape and then of
+// machine, and backs out when what's left can't beat the best set so far.
+import ./plan { Room }
+import ./queue { Amount, Need, Positive }
+
+// All that the search needs to know of a job. Jobs of one shape are interchangeable.
+pub data Shape { machine_count: Positive, need: Need, outlasts_gap: Bool }
+
+pub fn Shape.cores(self) -> Int { @machine_count * @need.cores }
+
+pub data Supply { shape: Shape, count: Size }
+
+// `supply` and `machines` are positions in the lists that were given to `pack`.
+pub data Filler { supply: Size, machines: List<Size> }
+
+pub data Outcome {
+  fillers: List<Filler>?,  // None if nothing beat `to_beat`.
+  cores: Int,              // What those use, or else `to_beat`.
+  is_finished: Bool,       // False if the steps ran out, so that a better set may exist.
+}
+
+// Looks for a set that uses more than `to_beat` cores, and uses up a step for each room that it
+// looks at. It tries the supplies in the order given.
+pub fn pack(rooms: [Room], supplies: [Supply], to_beat: Int, edit steps: Int) -> Outcome {
+  var search = Search(rooms, supplies, to_beat, steps)
+  is_finished = search.run()
+  steps = search.steps
+  fillers = search.best.map(pieces => search.fillers_of(pieces))
+  Outcome { fillers, cores: search.best_cores, is_finished }
+}
+
+// A supply that could be of use. Its counts are of pieces, and not of jobs.
+data Kind { supply: Size, shape: Shape, available: Int, placed: Int = 0 }
+
+// A summary of one kind and all those after it.
+data Rest {
+  cores: Int,        // Their total, or all that's idle if that's less.
+  short_cores: Int,  // The same, for those that end within the gap.
+  smallest: Amount,  // The fewest cores and the least memory that any needs.
+  leanest: Amount,   // The need with the least memory for each core.
+}
+
+data Piece { kind: Size, room: Size }
+
+type Search {
+  machines: List<Size>,  // Where each of `rooms` was in the caller's list.
+  rooms: List<Room>,
+  kinds: List<Kind>,
+  rests: List<Rest>,
+  pieces: List<Piece> = [],
+  cores: Int = 0,
+  best: List<Piece>? = none,
+  best_cores: Int,
+  steps: Int,
+}
+
+fn Search.new(given: [Room], supplies: [Supply], to_beat: Int, steps: Int) -> Search {
+  // With the tightest room first, large rooms are saved for large jobs, and equal ones are
+  // together.
+  var machines = List.filled_by(given.size, at => Size(at))
+  machines.retain(at => given[at].now.cores > 0)
+  machines.sort_by(at => (given[at].now.cores, given[at].now.memory, given[at].later.cores))
+  rooms = machines.map(at => given[at])
+
+  idle = rooms.sum(room => room.now.cores)
+  var kinds = List<Kind>()
+  for supply, each in supplies {
+    shape = each.shape
+    if each.count == 0 or shape.machine_count > rooms.size { continue }
+    if rooms.count(room => room.fits(shape.need, shape.outlasts_gap)) < shape.machine_count {
+      continue
+    }
+
+    kinds.push(Kind {
+      supply,
+      shape,
+      available: min(each.count, idle / shape.cores()) * shape.machine_count,
+    })
+  }
+
+  rests = summarize(kinds, idle)
+  Search {
+    machines,
+    rooms,
+    kinds,
+    rests,
+    best_cores: to_beat,
+    steps: steps - supplies.size * rooms.size,
+  }
+}
+
+fn summarize(kinds: [Kind], idle: Int) -> List<Rest> {
+  var rests = List<Rest>()
+  for kind in reverse kinds {
+    need = kind.shape.need
+    after = rests.last() else Rest { cores: 0, short_cores: 0, smallest: need, leanest: need }
+    cores = kind.available * need.cores
+    is_leaner = need.memory * after.leanest.cores < after.leanest.memory * need.cores
+    rests.push(Rest {
+      cores: min(after.cores + cores, idle),
+      short_cores: min(after.short_cores + if kind.shape.outlasts_gap { 0 } else { cores }, idle),
+      smallest: Amount {
+        cores: min(after.smallest.cores, need.cores),
+        memory: min(after.smallest.memory, need.memory),
+      },
+      leanest: if is_leaner { need } else { after.leanest },
+    })
+  }
+
+  rests.reverse()
+  rests
+}
+
+// No set of these jobs can use more of the amount's cores than this.
+fn Rest.usable_cores(self, amount: Amount) -> Int {
+  if not amount.covers(@smallest) { return 0 }
+  if amount.cores * @leanest.memory <= amount.memory * @leanest.cores { return amount.cores }
+  amount.memory * @leanest.cores / @leanest.memory
+}
+
+// Returns false if the steps ran out.
+fn Search.run(edit self) -> Bool {
+  var from = Piece { kind: 0, room: 0 }, tried: Room? = none
+  while @steps > 0 {
+    if @next_piece(from, tried) is some(piece) {
+      from = @place(piece)
+      tried = none
+    } else {
+      piece = @take_back() else return true
+      from = Piece { ..piece, room: piece.room + 1 }
+      tried = @rooms[piece.room]
+    }
+  }
+
+  false
+}
+
+// Returns the first piece, at `from` or after it, that fits and could lead to a better set. A room
+// that's just like the one that was `tried` would lead to the same sets, so it's skipped.
+fn Search.next_piece(edit self, from: Piece, tried: Room?) -> Piece? {
+  for at in from.kind..@kinds.size {
+    @steps -= @rooms.size
+    if @cores + @most_to_gain(at) <= @best_cores { return none }
+
+    kind = @kinds[at]
+    room = if at == from.kind {
+      @find_room(kind, from.room, tried)
+    } else {
+      @find_room(kind, 0, none)
+    }
+
+    if room is some(found) { return Piece { kind: at, room: found } }
+    if kind.is_midway() { return none }
+  }
+
+  none
+}
+
+// Whether a job of this kind has only some of its machines.
+fn Kind.is_midway(self) -> Bool { @placed % @shape.machine_count != 0 }
+
+// Finds a room for the kind's next piece, with enough after it for the rest of that job.
+fn Search.find_room(self, kind: Kind, from: Size, tried: Room?) -> Size? {
+  if kind.placed == kind.available { return none }
+  var first: Size? = none, owed = kind.shape.machine_count - kind.placed % kind.shape.machine_count
+  for at in from..@rooms.size {
+    room = @rooms[at]
+    if not room.fits(kind.shape.need, kind.shape.outlasts_gap) { continue }
+    if first is none {
+      if room == tried { continue }
+      first = at
+    }
+
+    owed -= 1
+    if owed == 0 { return first }
+  }
+
+  none
+}
+
+// Pieces of this kind and later ones can't add more cores than this.
+fn Search.most_to_gain(self, kind: Size) -> Int {
+  rest = @rests[kind]
+  var usable = 0, usable_for_long = 0
+  for room in @rooms {
+    cores = rest.usable_cores(room.now)
+    usable += cores
+    usable_for_long += min(cores, rest.usable_cores(room.later))
+  }
+
+  min(usable, min(rest.cores, rest.short_cores + usable_for_long))
+}
+
+// Returns where to look for the next piece.
+fn Search.place(edit self, piece: Piece) -> Piece {
+  shape = @kinds[piece.kind].shape
+  @rooms[piece.room] = @rooms[piece.room].minus(shape.need, shape.outlasts_gap)
+  @kinds[piece.kind].placed += 1
+  @cores += shape.need.cores
+  @pieces.push(piece)
+  if @kinds[piece.kind].is_midway() { return Piece { ..piece, room: piece.room + 1 } }
+
+  if @cores > @best_cores {
+    @best_cores = @cores
+    @best = @pieces
+    @steps -= @pieces.size
+  }
+
+  // The next job of this kind starts no earlier than this one, or the two would just trade places.
+  @pieces[@pieces.size - shape.machine_count]
+}
+
+fn Search.take_back(edit self) -> Piece? {
+  piece = try @pieces.pop()
+  shape = @kinds[piece.kind].shape
+  @rooms[piece.room] = @rooms[piece.room].plus(shape.need, shape.outlasts_gap)
+  @kinds[piece.kind].placed -= 1
+  @cores -= shape.need.cores
+  piece
+}
+
+fn Search.fillers_of(self, pieces: [Piece]) -> List<Filler> {
+  var fillers = List<Filler>(), at = 0
+  while at < pieces.size {
+    kind = @kinds[pieces[at].kind]
+    end = at + kind.shape.machine_count
+    fillers.push(Filler {
+      supply: kind.supply,
+      machines: pieces[at..end].map(piece => @machines[piece.room]),
+    })
+
+    at = end
+  }
+
+  fillers
+}
