@@ -69,3 +69,40 @@ pub fn Model.first_fit(self, job: WaitingJob, from: Int = 0) -> List<Size>? {
   machines = @machines_for(job, from)
   if machines.size < job.machine_count { none } else { copy machines[..job.machine_count] }
 }
+
+pub fn Model.is_overbooked(self) -> Bool {
+  for machine in 0..@queue.machines.size {
+    for minute in 0..horizon {
+      (cores, memory) = @unused(machine, minute)
+      if cores < 0 or memory < 0 { return true }
+    }
+  }
+
+  false
+}
+
+pub fn Model.idle_cores(self) -> Int {
+  var idle = 0
+  for machine in 0..@queue.machines.size { idle += @unused(machine, 0).0 }
+  idle
+}
+
+// Tries every job on every subset of the machines that have room for it.
+pub fn Model.fewest_idle(self, jobs: [WaitingJob]) -> Int {
+  job = jobs.first() else return @idle_cores()
+  var fewest = @fewest_idle(jobs[1..])
+  open = @machines_for(job)
+  for subset in 1..1 << open.size {
+    var machines = List<Size>()
+    for bit, machine in open {
+      if ((subset >> bit) & 1) == 1 { machines.push(machine) }
+    }
+
+    if machines.size != job.machine_count { continue }
+    var next = copy self
+    next.add(job, machines)
+    fewest = min(fewest, next.fewest_idle(jobs[1..]))
+  }
+
+  fewest
+}

@@ -139,6 +139,28 @@ pub fn Plan.is_undecided(self, job: Size) -> Bool {
   not @started.has(job) and not (@reservation is some(reserved) and reserved.job == job)
 }
 
+pub fn Plan.machines_with_room(self, job: WaitingJob) -> List<Size> {
+  List.filled_by(@rooms.size, machine => Size(machine)).filter(machine => @has_room(machine, job))
+}
+
+// Whether the job could be added to this plan.
+pub fn Plan.can_start(self, job: Size) -> Bool {
+  require job < @queue.waiting.size
+
+  waiting = @queue.waiting[job]
+  @is_undecided(job)
+    and @rooms.count(room => room.fits(waiting.need, @outlasts_gap(waiting)))
+      >= waiting.machine_count
+}
+
+// This plan is the earlier one, with no change but more starts.
+pub spec fn Plan.builds_on(self, earlier: Plan) -> Bool {
+  @queue == earlier.queue
+    and @reservation == earlier.reservation
+    and earlier.starts.size <= @starts.size
+    and @starts[..earlier.starts.size] == earlier.starts
+}
+
 // Returns false, and changes nothing, if the start would break a rule.
 pub fn Plan.admit(edit self, start: Start) -> Bool {
   claim @queue == old @queue and @reservation == old @reservation
@@ -147,6 +169,7 @@ pub fn Plan.admit(edit self, start: Start) -> Bool {
       and @is_undecided(start.job)
       and every machine in start.machines { @has_room(machine, @queue.waiting[start.job]) })
   claim @starts == if result { old @starts + [start] } else { old @starts }
+  claim has_shrunk(old @rooms, @rooms)
 
   job = @queue.waiting.get(start.job) else return false
   if not @is_undecided(start.job) or start.machines.size != job.machine_count { return false }
@@ -176,11 +199,14 @@ pub fn Plan.extended(self, starts: [Start]) -> Plan? {
 }
 
 pub fn Plan.idle_cores(self) -> Int {
+  claim result == idle_in(@rooms)
   claim result == range_list(0, @queue.machines.size)
     .sum(machine => unused(@queue, @starts, @reservation, machine, :cores, 0))
 
   @rooms.sum(room => room.now.cores)
 }
+
+pub spec fn idle_in(rooms: [Room]) -> Int { rooms.sum(room => room.now.cores) }
 
 const nothing = Amount { cores: 0, memory: 0 }
 
@@ -229,4 +255,29 @@ fn occupy(edit rooms: List<Room>, machines: [Size], now: Amount, later: Amount) 
 
 spec fn is_less_by(before: Amount, after: Amount, taken: Amount) -> Bool {
   after.cores == before.cores - taken.cores and after.memory == before.memory - taken.memory
+}
+
+pub spec fn has_shrunk(before: [Room], after: [Room]) -> Bool {
+  after.size == before.size and every at in 0..before.size {
+    before[at].now.covers(after[at].now) and before[at].later.covers(after[at].later)
+  }
+}
+
+pub proof fn less_is_idle(before: [Room], after: [Room]) {
+  require has_shrunk(before, after)
+  claim idle_in(after) <= idle_in(before)
+
+  if before.size > 0 {
+    less_is_idle(before[..before.size - 1], after[..after.size - 1])
+  }
+}
+
+pub proof fn fewer_fit(before: [Room], after: [Room], need: Amount, outlasts_gap: Bool) {
+  require has_shrunk(before, after)
+  claim after.count(room => room.fits(need, outlasts_gap))
+    <= before.count(room => room.fits(need, outlasts_gap))
+
+  if before.size > 0 {
+    fewer_fit(before[..before.size - 1], after[..after.size - 1], need, outlasts_gap)
+  }
 }

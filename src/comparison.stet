@@ -1,0 +1,74 @@
+// The old and the new choice of fillers for one queue.
+import ./fillers
+import ./old_scheduler { OldScheduler }
+import ./plan { Plan, fewer_fit, idle_in, less_is_idle }
+import ./queue { Queue, Start }
+
+pub type Comparison {
+  pub readonly gap: Plan,  // The reservation and the jobs that start in turn, with no fillers.
+  pub readonly first_fit: Plan,
+  pub readonly chosen: Plan,
+  pub readonly fewest_idle: Int,  // No choice can leave fewer cores idle than this.
+}
+  // Both choices keep the old scheduler's reservation.
+  claim @first_fit.builds_on(@gap) and @chosen.builds_on(@gap)
+
+  // **Rule 3.** The new choice never leaves more cores idle.
+  claim idle_in(@chosen.rooms) <= idle_in(@first_fit.rooms)
+
+  // **Rule 5.** No job waits when there is still room to start it.
+  claim every job in 0..@chosen.queue.waiting.size { not @chosen.can_start(job) }
+
+// The C code's answer would break a rule, so nothing can be built on it.
+pub table OldSchedulerFault | message: Str {
+  reservation               | "its reserved start can't be kept"
+  in_turn                   | "a job that it starts in turn doesn't fit"
+  filler                    | "one of its fillers doesn't fit, or would delay the reserved start"
+}
+
+pub fn compare(take queue: Queue, max_steps: Int) -> Comparison {
+  claim if succeeds { result.gap.queue.value == old queue }
+
+  old_choice = OldScheduler.schedule(queue)
+  reserved =
+    Plan.new(Frozen.of(queue), old_choice.front.reservation) else fail OldSchedulerFault.reservation
+  gap = reserved.extended(old_choice.front.in_turn) else fail OldSchedulerFault.in_turn
+  first_fit = gap.extended(old_choice.fillers) else fail OldSchedulerFault.filler
+
+  proposal = fillers.propose(gap, old_choice.fillers, max_steps)
+  var chosen = first_fit
+  if proposal.fillers is some(starts) {
+    found = gap.extended(starts) else panic("the search only proposes fillers that fit")
+    if found.idle_cores() < chosen.idle_cores() { chosen = found }
+  }
+
+  top_up(edit chosen)
+  Comparison { gap, first_fit, chosen, fewest_idle: proposal.fewest_idle }
+}
+
+// Starts whatever still fits, which a search that was cut short may have missed.
+fn top_up(edit plan: Plan) {
+  claim plan.builds_on(old plan) and idle_in(plan.rooms) <= idle_in(old plan.rooms)
+  claim every job in 0..plan.queue.waiting.size { not plan.can_start(job) }
+
+  for job in 0..plan.queue.waiting.size {
+    invariant plan.builds_on(old plan) and idle_in(plan.rooms) <= idle_in(old plan.rooms)
+    invariant every earlier in 0..job { not plan.can_start(earlier) }
+
+    if not plan.can_start(job) { continue }
+    waiting = plan.queue.waiting[job]
+    machines = plan.machines_with_room(waiting)
+    spec before = plan
+    if not plan.admit(Start { job, machines: machines[..waiting.machine_count] }) {
+      panic("a job is admitted to machines that have room for it")
+    }
+
+    proof less_is_idle(before.rooms, plan.rooms)
+    prove every earlier in 0..job { not plan.can_start(earlier) } by {
+      other = plan.queue.waiting[earlier]
+      fewer_fit(before.rooms, plan.rooms, other.need, plan.outlasts_gap(other))
+    }
+  }
+}
+
+pub fn Comparison.is_best_possible(self) -> Bool { @chosen.idle_cores() == @fewest_idle }

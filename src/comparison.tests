@@ -1,0 +1,84 @@
+import ./model { Model }
+import ./old_scheduler { Front, OldChoice }
+import ./queue { Reservation, WaitingJob }
+import ./samples { gap_with, random_queue, waiting }
+
+const plenty = 1_000_000
+
+fn started_names(plan: Plan) -> List<Text> {
+  plan.starts.map(start => plan.queue.waiting[start.job].name)
+}
+
+fn chosen_from(jobs: [WaitingJob]) -> List<Text> {
+  started_names(compare(gap_with(jobs), plenty).chosen)
+}
+
+test "a set is chosen by its cores, its memory and its time limits" {
+  first = waiting("first", 5, 1, 60)
+  expect chosen_from([first, waiting("a", 4, 16, 60), waiting("b", 4, 16, 60)]) == ["a", "b"]
+  expect chosen_from([first, waiting("a", 4, 16, 60), waiting("b", 4, 17, 60)]) == ["first"]
+  expect chosen_from([first, waiting("a", 4, 16, 60), waiting("b", 4, 16, 61)]) == ["first"]
+}
+
+test "first-fit's choice stands unless another leaves fewer cores idle" {
+  expect chosen_from([waiting("a", 3, 20, 60), waiting("b", 3, 1, 9), waiting("c", 6, 20, 9)])
+    == ["a", "b"]
+}
+
+test "of jobs that are alike, the oldest start" {
+  alike = ["a", "b", "c"].map(name => waiting(name, 4, 1, 30))
+  expect chosen_from([waiting("first", 5, 1, 60)] + alike) == ["a", "b"]
+}
+
+fn model_of(plan: Plan) -> Model { Model(plan.queue.value, plan.starts, plan.reservation) }
+
+fn left_waiting(plan: Plan) -> List<WaitingJob> {
+  var jobs = List<WaitingJob>()
+  for index, job in plan.queue.waiting {
+    is_started = plan.starts.any(start => start.job == index)
+    if not is_started and plan.reservation?.job != index { jobs.push(job) }
+  }
+
+  jobs
+}
+
+test "the new choice is the best of all, and keeps every rule, however soon the search stops" {
+  var improved = 0
+  for seed in 0..2_000 {
+    queue = random_queue(u64(seed))
+    for max_steps in [0, 30, 100, 1_000, plenty] {
+      comparison = compare(queue, max_steps)
+      fewest_idle = model_of(comparison.gap).fewest_idle(left_waiting(comparison.gap))
+      old_idle = model_of(comparison.first_fit).idle_cores()
+      chosen = model_of(comparison.chosen)
+
+      expect not chosen.is_overbooked()
+      expect comparison.fewest_idle <= fewest_idle <= chosen.idle_cores() <= old_idle
+      expect left_waiting(comparison.chosen).all(job => chosen.first_fit(job) is none)
+      if max_steps == plenty {
+        expect comparison.is_best_possible() and chosen.idle_cores() == fewest_idle
+        if fewest_idle < old_idle { improved += 1 }
+      }
+    }
+  }
+
+  expect improved >= 100  // Otherwise these queues would be too easy to show anything.
+}
+
+test "an answer from C that would break a rule is refused" {
+  queue = gap_with([waiting("long", 3, 1, 61)])
+  long = Start { job: 1, machines: [0] }
+  front = Front { in_turn: [], reservation: Reservation { job: 0, machines: [0], at: 60 } }
+  too_soon = Front { ..front, reservation: Reservation { job: 0, machines: [0], at: 59 } }
+
+  OldScheduler.schedule.answer_next(OldChoice { front: too_soon, fillers: [] })
+  expect compare(queue, plenty) fails OldSchedulerFault.reservation
+  OldScheduler.schedule.answer_next(OldChoice {
+    front: Front { ..front, in_turn: [long] },
+    fillers: [],
+  })
+
+  expect compare(queue, plenty) fails OldSchedulerFault.in_turn
+  OldScheduler.schedule.answer_next(OldChoice { front, fillers: [long] })
+  expect compare(queue, plenty) fails OldSchedulerFault.filler
+}

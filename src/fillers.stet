@@ -1,0 +1,59 @@
+// Proposes fillers for a gap. Nothing here is trusted, since a Plan checks every start.
+import ./packing { Filler, Shape, Supply }
+import ./plan { Plan }
+import ./queue { Start }
+
+pub data Proposal {
+  fillers: List<Start>?,  // None if no set was found that beats first-fit.
+  fewest_idle: Int,       // No set can leave fewer cores idle than this.
+}
+
+// `first_fit` is the old scheduler's fillers, and the set to beat.
+pub fn propose(gap: Plan, first_fit: [Start], max_steps: Int) -> Proposal {
+  candidates = candidates_for(gap)
+  supplies = candidates.map(group => Supply { shape: group.shape, count: group.jobs.size })
+  to_beat = first_fit.sum(start => shape_of(gap, start.job).cores())
+
+  var steps = max_steps
+  outcome = packing.pack(gap.rooms, supplies, to_beat, edit steps)
+  Proposal {
+    fillers: outcome.fillers.map(fillers => oldest_jobs(fillers, candidates)),
+    fewest_idle: if outcome.is_finished { gap.idle_cores() - outcome.cores } else { 0 },
+  }
+}
+
+// The waiting jobs of one shape, oldest first.
+data Candidates { shape: Shape, jobs: List<Size> }
+
+fn shape_of(gap: Plan, job: Size) -> Shape {
+  waiting = gap.queue.waiting[job]
+  Shape {
+    machine_count: waiting.machine_count,
+    need: waiting.need,
+    outlasts_gap: gap.outlasts_gap(waiting),
+  }
+}
+
+fn candidates_for(gap: Plan) -> List<Candidates> {
+  var by_shape = Map<Shape, List<Size>>()
+  for job in 0..gap.queue.waiting.size {
+    if gap.can_start(job) { by_shape.get_or_insert(shape_of(gap, job), []).push(job) }
+  }
+
+  // Large jobs go first, since small ones can fill what those leave.
+  by_shape
+    .map((shape, jobs) => Candidates { shape, jobs })
+    .sorted_by(group => (-group.shape.cores(), group.shape.need.memory))
+}
+
+// Gives each filler's place to the oldest remaining job of its shape.
+fn oldest_jobs(fillers: [Filler], candidates: [Candidates]) -> List<Start> {
+  var taken = List.filled(candidates.size, 0), starts = List<Start>()
+  for filler in fillers {
+    job = candidates[filler.supply].jobs[taken[filler.supply]]
+    taken[filler.supply] += 1
+    starts.push(Start { job, machines: filler.machines.sorted() })
+  }
+
+  starts
+}
