@@ -9,9 +9,9 @@ Old choice, first that fits: 3 fillers, 10 cores left idle
   render  8 cores, 16 GB   4h      on n3
 
 New choice, as a set: 3 fillers, 4 cores left idle
-  fold   12 cores, 16 GB     1h 30m  on n2
-  fluid  2 x 8 cores, 16 GB  45m     on n1, n3
-  align  8 cores, 32 GB      30m     on n1
+  fold   12 cores, 16 GB     1h 30m  on n1
+  fluid  2 x 8 cores, 16 GB  45m     on n2, n3
+  align  8 cores, 32 GB      30m     on n2
 
 The new choice puts 6 more cores to work. No choice could do better.
 
@@ -24,4 +24,4 @@ Still waiting after the new choice:
   cosmos  64 cores, 64 GB      1h   It can never run here. No machine has 64 cores and 64 GB.
 
 Still idle after the new choice:
-  n2  4 cores, 48 GB free  only 2 cores, 32 GB of that once genome starts
+  n1  4 cores, 48 GB free  only 2 cores, 32 GB of that once genome starts

@@ -36,12 +36,10 @@ pub fn compare(take queue: Queue, max_steps: Int) -> Comparison {
   first_fit = gap.extended(old_choice.fillers) else fail OldSchedulerFault.filler
 
   proposal = fillers.propose(gap, old_choice.fillers, max_steps)
-  var chosen = first_fit
-  if proposal.fillers is some(starts) {
-    found = gap.extended(starts) else panic("the search only proposes fillers that fit")
-    if found.idle_cores() < chosen.idle_cores() { chosen = found }
-  }
+  found = gap.extended(proposal.fillers) else panic("the search only proposes fillers that fit")
 
+  // No job loses the place that first-fit gave it unless that puts more cores to work.
+  var chosen = if found.idle_cores() < first_fit.idle_cores() { found } else { first_fit }
   top_up(edit chosen)
   Comparison { gap, first_fit, chosen, fewest_idle: proposal.fewest_idle }
 }

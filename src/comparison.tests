@@ -1,7 +1,7 @@
 import ./model { Model }
 import ./old_scheduler { Front, OldChoice }
 import ./queue { Reservation, WaitingJob }
-import ./samples { gap_with, random_queue, waiting }
+import ./samples { gap_with, machine, random_queue, running, waiting }
 
 const plenty = 1_000_000
 
@@ -81,4 +81,22 @@ test "an answer from C that would break a rule is refused" {
   expect compare(queue, plenty) fails OldSchedulerFault.in_turn
   OldScheduler.schedule.answer_next(OldChoice { front, fillers: [long] })
   expect compare(queue, plenty) fails OldSchedulerFault.filler
+}
+
+// Each machine has 8 cores free, which 5 + 3 or 6 + 2 would fill. First-fit uses up the small jobs
+// first, and leaves 4 cores idle on one machine, 3 on each of 100, and 2 on each of 37.
+test "a cluster too large for one search is still filled" {
+  var queue = Queue { machines: [], running: [], waiting: [waiting("large", 9, 0, 60)] }
+  for at in 0..200 {
+    queue.machines.push(machine("n{at}", 9, 1_000))
+    queue.running.push(running([at], 1, 0, 60))
+  }
+
+  for cores in [3, 2, 5, 6] {
+    for at in 0..100 { queue.waiting.push(waiting("job", cores, at, 60)) }
+  }
+
+  comparison = compare(queue, 20_000_000)
+  expect comparison.first_fit.idle_cores() == 378
+  expect comparison.chosen.idle_cores() == 0 and comparison.is_best_possible()
 }

@@ -2,22 +2,27 @@
 import ./packing { Filler, Shape, Supply }
 import ./plan { Plan }
 import ./queue { Start }
+import ./repacking
 
 pub data Proposal {
-  fillers: List<Start>?,  // None if no set was found that beats first-fit.
-  fewest_idle: Int,       // No set can leave fewer cores idle than this.
+  fillers: List<Start>,
+  fewest_idle: Int,  // No set can leave fewer cores idle than this.
 }
 
-// `first_fit` is the old scheduler's fillers, and the set to beat.
+// `first_fit` is the old scheduler's fillers, which the search begins from.
 pub fn propose(gap: Plan, first_fit: [Start], max_steps: Int) -> Proposal {
   candidates = candidates_for(gap)
   supplies = candidates.map(group => Supply { shape: group.shape, count: group.jobs.size })
-  to_beat = first_fit.sum(start => shape_of(gap, start.job).cores())
 
-  var steps = max_steps
-  outcome = packing.pack(gap.rooms, supplies, to_beat, edit steps)
+  var steps = max_steps / 2
+  improved = repacking.improve(gap.rooms, supplies, as_fillers(first_fit, candidates), edit steps)
+  cores = improved.sum(filler => supplies[filler.supply].shape.cores())
+
+  // Only a search of the whole cluster can show that nothing is better.
+  steps += max_steps / 2
+  outcome = packing.pack(gap.rooms, supplies, cores, edit steps)
   Proposal {
-    fillers: outcome.fillers.map(fillers => oldest_jobs(fillers, candidates)),
+    fillers: oldest_jobs(outcome.fillers else improved, candidates),
     fewest_idle: if outcome.is_finished { gap.idle_cores() - outcome.cores } else { 0 },
   }
 }
@@ -44,6 +49,18 @@ fn candidates_for(gap: Plan) -> List<Candidates> {
   by_shape
     .map((shape, jobs) => Candidates { shape, jobs })
     .sorted_by(group => (-group.shape.cores(), group.shape.need.memory))
+}
+
+fn as_fillers(starts: [Start], candidates: [Candidates]) -> List<Filler> {
+  var supply_of = Map<Size, Size>()
+  for supply, group in candidates {
+    for job in group.jobs { supply_of[job] = supply }
+  }
+
+  starts.map(start => Filler {
+    supply: supply_of.get(start.job) else panic("a filler that was admitted fits the gap"),
+    machines: start.machines,
+  })
 }
 
 // Gives each filler's place to the oldest remaining job of its shape.
