@@ -1,4 +1,5 @@
 // Proposes fillers for a gap. Nothing here is trusted, since a Plan checks every start.
+import ./ceiling
 import ./packing { Filler, Shape, Supply }
 import ./plan { Plan }
 import ./queue { Start }
@@ -15,16 +16,19 @@ pub fn propose(gap: Plan, first_fit: [Start], max_steps: Int) -> Proposal {
   supplies = candidates.map(group => Supply { shape: group.shape, count: group.jobs.size })
 
   var steps = max_steps / 2
-  improved = repacking.improve(gap.rooms, supplies, as_fillers(first_fit, candidates), edit steps)
-  cores = improved.sum(filler => supplies[filler.supply].shape.cores())
+  var best = repacking.improve(gap.rooms, supplies, as_fillers(first_fit, candidates), edit steps)
+  cores = best.sum(filler => supplies[filler.supply].shape.cores())
+  var most_cores = ceiling.most_cores(gap.rooms, supplies, max_steps / 4)
 
-  // Only a search of the whole cluster can show that nothing is better.
-  steps += max_steps / 2
-  outcome = packing.pack(gap.rooms, supplies, cores, edit steps)
-  Proposal {
-    fillers: oldest_jobs(outcome.fillers else improved, candidates),
-    fewest_idle: if outcome.is_finished { gap.idle_cores() - outcome.cores } else { 0 },
+  // A search of the whole cluster settles it, if that can finish.
+  if cores < most_cores {
+    steps += max_steps / 4
+    outcome = packing.pack(gap.rooms, supplies, cores, edit steps)
+    if outcome.fillers is some(better) { best = better }
+    if outcome.is_finished { most_cores = outcome.cores }
   }
+
+  Proposal { fillers: oldest_jobs(best, candidates), fewest_idle: gap.idle_cores() - most_cores }
 }
 
 // The waiting jobs of one shape, oldest first.

@@ -97,7 +97,6 @@ fn summarize(kinds: [Kind], idle: Int) -> List<Rest> {
     need = kind.shape.need
     after = rests.last() else Rest { cores: 0, short_cores: 0, smallest: need, leanest: need }
     cores = kind.available * need.cores
-    is_leaner = need.memory * after.leanest.cores < after.leanest.memory * need.cores
     rests.push(Rest {
       cores: min(after.cores + cores, idle),
       short_cores: min(after.short_cores + if kind.shape.outlasts_gap { 0 } else { cores }, idle),
@@ -105,7 +104,7 @@ fn summarize(kinds: [Kind], idle: Int) -> List<Rest> {
         cores: min(after.smallest.cores, need.cores),
         memory: min(after.smallest.memory, need.memory),
       },
-      leanest: if is_leaner { need } else { after.leanest },
+      leanest: if need.is_leaner_than(after.leanest) { need } else { after.leanest },
     })
   }
 

@@ -36,6 +36,11 @@ pub fn Amount.plus(self, need: Amount) -> Amount {
   Amount { cores: @cores + need.cores, memory: @memory + need.memory }
 }
 
+// Whether this has less memory for each core.
+pub fn Amount.is_leaner_than(self, other: Amount) -> Bool {
+  @memory * other.cores < other.memory * @cores
+}
+
 // A waiting job that starts now. `job` is its position in the queue's list of waiting jobs.
 pub data Start { job: Size, machines: List<Size> }
 

@@ -1,0 +1,52 @@
+// Limits how many cores any set of fillers could use, for when the search can't try every set. Each
+// limit is the best answer to an easier problem.
+import ./packing { Shape, Supply }
+import ./plan { Room }
+
+pub fn most_cores(rooms: [Room], supplies: [Supply], max_steps: Int) -> Int {
+  min(filled_separately(rooms, supplies, max_steps), filled_as_one(rooms, supplies))
+}
+
+// Supposes that each machine has its own pick of all the jobs.
+fn filled_separately(rooms: [Room], supplies: [Supply], max_steps: Int) -> Int {
+  pieces =
+    supplies.map(supply => Supply { ..supply, shape: Shape { ..supply.shape, machine_count: 1 } })
+  var total = 0, steps_left = max_steps
+  for at, room in rooms {
+    allowed = steps_left / (rooms.size - at)
+    if allowed <= pieces.size {
+      total += room.now.cores
+      continue
+    }
+
+    var steps = allowed
+    outcome = packing.pack([room], pieces, 0, edit steps)
+    steps_left -= allowed - steps
+    total += if outcome.is_finished { outcome.cores } else { room.now.cores }
+  }
+
+  total
+}
+
+// Supposes that all the free memory is in one machine, and that part of a job can run. The jobs
+// that need the least memory for each core then go first.
+fn filled_as_one(rooms: [Room], supplies: [Supply]) -> Int {
+  var leanest_first = copy supplies
+  leanest_first.sort_with((a, b) => a.shape.need.is_leaner_than(b.shape.need))
+
+  idle = rooms.sum(room => room.now.cores)
+  var total = 0, memory = rooms.sum(room => if room.now.cores > 0 { room.now.memory } else { 0 })
+  for supply in leanest_first {
+    need = supply.shape.need
+    pieces = supply.count * supply.shape.machine_count
+    if need.memory > 0 and memory / need.memory < pieces {
+      return Int(min(i128(total) + i128(memory) * need.cores / need.memory, idle))
+    }
+
+    if (idle - total) / need.cores < pieces { return idle }
+    total += pieces * need.cores
+    memory -= pieces * need.memory
+  }
+
+  total
+}
