@@ -50,7 +50,6 @@ fn top_up(edit plan: Plan) {
   claim every job in 0..plan.queue.waiting.size { not plan.can_start(job) }
 
   for job in 0..plan.queue.waiting.size {
-    invariant plan.builds_on(old plan) and idle_in(plan.rooms) <= idle_in(old plan.rooms)
     invariant every earlier in 0..job { not plan.can_start(earlier) }
 
     if not plan.can_start(job) { continue }

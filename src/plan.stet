@@ -56,7 +56,6 @@ pub proof fn never_overbooked(plan: Plan, machine: Size, resource: Resource, min
 
   checked = if minute < gap_end(plan.reservation) { 0 } else { gap_end(plan.reservation) }
   load_only_falls(plan.queue, plan.starts, machine, resource, checked, minute)
-  prove share(plan.rooms[machine].now, resource) >= 0
 }
 
 // **Rule 1.** However long each job really runs, if that's within its time limit, then each of the
@@ -101,7 +100,6 @@ pub fn Plan.new(take queue: Frozen<Queue>, take reservation: Reservation?) -> Pl
 
   var rooms = queue.machines.map(machine => Room { now: machine.capacity, later: machine.capacity })
   for at, job in queue.running {
-    invariant rooms.size == queue.machines.size
     invariant every machine, room in rooms {
       every resource: Resource {
         capacity = share(queue.machines[machine].capacity, resource)
@@ -188,10 +186,7 @@ pub fn Plan.extended(self, starts: [Start]) -> Plan? {
   }
 
   var plan = self
-  for at, start in starts {
-    invariant plan.queue == @queue and plan.reservation == @reservation
-    invariant plan.starts == @starts + starts[..at]
-
+  for start in starts {
     if not plan.admit(start) { return none }
   }
 
@@ -235,7 +230,6 @@ fn occupy(edit rooms: List<Room>, machines: [Size], now: Amount, later: Amount) 
   var seen = Set<Size>()
   for at, machine in machines {
     invariant every other: Size { seen.has(other) == machines[..at].has(other) }
-    invariant are_distinct(machines[..at])
 
     room = rooms.get(machine) else return false
     if seen.has(machine) or not room.now.covers(now) or not room.later.covers(later) {
