@@ -3,7 +3,9 @@
 ## Open questions
 - **Where is the old C scheduler?** SPEC.md says to keep its reservation code, but none was given. So legacy/ has a stand-in, written from the spec's description. The real one can take its place behind src/old_scheduler.c.
 - **What if the oldest job can start at once?** The spec only has it waiting. Here jobs start in turn while they fit, and the first that doesn't gets the reservation. Otherwise fillers could push back a large job that is second in line.
-- **What is the best set?** Here it's the one that leaves the fewest cores idle right now. Memory and time limits decide which sets are allowed. How long a filler keeps its cores busy doesn't count.
+- **What is the best set?** Here it's the one that leaves the fewest cores idle right now. Memory and time limits decide which sets are allowed. How long a filler keeps its cores busy doesn't count, and nor does how long it has waited. So a job may be passed over many times, until it's the oldest and gets the reservation.
+- **Is a set that's nearly the best good enough?** On a large or awkward queue, no search can promise the best in useful time. The report then says so, and by how much it could be off.
+- **What does a saved queue look like?** No format was given, so it's the JSON in README.md.
 
 ## Rules that always hold
 1. No filler pushes back the reserved start, provided that jobs keep to their time limits.
@@ -12,3 +14,16 @@
 4. A job starts at most once, and gets all the machines, cores and memory that it asked for.
 5. No job waits when there is still room to start it, and the reason given for each wait is true.
 6. A choice is only called the best possible if no other leaves fewer cores idle.
+
+## Other rules
+- The oldest job is the one with the most `waited_minutes`. A tie goes to the one that's listed first.
+- A job that wouldn't fit even on an empty cluster gets no reservation, and holds nobody up.
+- The reservation names its machines, and a filler can't move it to others.
+- A filler may end in the very minute of the reserved start. A longer one may only use what the reserved job leaves over.
+- Only one job has a reservation. Fillers may delay the jobs behind it.
+- The old choice stands unless another leaves fewer cores idle.
+- Of jobs that ask for the same machines, cores and memory, and end on the same side of the reserved start, the oldest start first.
+- The same queue and effort always give the same report.
+- A wait's reason is about the room that the new choice leaves. It begins "Other fillers got the room" if the job would have fitted the gap alone.
+- Numbers are whole, and at most 2,147,483,647, since the C code uses ints. Cores, limits and minutes left are at least 1, so a job that's at or past its limit has to be saved with 1 minute left.
+- A queue is refused if it has an unknown field, a repeated name, or running jobs that hold more than a machine has. The other queues are still reported on.
