@@ -1,6 +1,6 @@
 // The old and the new choice of fillers for one queue.
 import ./fillers
-import ./old_scheduler { OldScheduler }
+import ./old_scheduler { OldChoice, OldScheduler }
 import ./plan { Plan, fewer_fit, idle_in, less_is_idle }
 import ./queue { Queue, Start }
 
@@ -26,10 +26,21 @@ pub table OldSchedulerFault | message: Str {
   filler                    | "one of its fillers doesn't fit, or would delay the reserved start"
 }
 
-pub fn compare(take queue: Queue, max_steps: Int) -> Comparison {
-  claim if succeeds { result.gap.queue.value == old queue }
+pub fn compare(queue: Queue, max_steps: Int) -> Comparison {
+  claim if succeeds { result.gap.queue.value == queue }
 
-  old_choice = OldScheduler.schedule(queue)
+  compare_with(OldScheduler.schedule(queue), queue, max_steps)
+}
+
+fn compare_with(old_choice: OldChoice, queue: Queue, max_steps: Int) -> Comparison {
+  // What the new choice is measured against is the old scheduler's own answer.
+  claim if succeeds {
+    result.gap.queue.value == queue
+      and result.gap.reservation == old_choice.front.reservation
+      and result.gap.starts == old_choice.front.in_turn
+      and result.first_fit.starts == old_choice.front.in_turn + old_choice.fillers
+  }
+
   reserved =
     Plan.new(Frozen.of(queue), old_choice.front.reservation) else fail OldSchedulerFault.reservation
   gap = reserved.extended(old_choice.front.in_turn) else fail OldSchedulerFault.in_turn

@@ -1,5 +1,5 @@
 import ./model { Model }
-import ./old_scheduler { Front, OldChoice }
+import ./old_scheduler { Front }
 import ./queue { Reservation, WaitingJob }
 import ./samples { gap_with, machine, random_queue, running, waiting }
 
