@@ -14,12 +14,14 @@
 4. A job starts at most once, and gets all the machines, cores and memory that it asked for.
 5. No job waits when there is still room to start it, and the reason given for each wait is true.
 6. A choice is only called the best possible if no other leaves fewer cores idle.
+7. The oldest job that has to wait gets the reservation, for the earliest minute at which enough machines have room. Only older jobs start in turn.
 
 ## Other rules
 - The oldest job is the one with the most `waited_minutes`. A tie goes to the one that's listed first.
 - A job that wouldn't fit even on an empty cluster gets no reservation, and holds nobody up.
 - The reservation names its machines, and a filler can't move it to others.
 - A filler may end in the very minute of the reserved start. A longer one may only use what the reserved job leaves over.
+- If the old scheduler's answer breaks rule 1, 2, 4 or 7, the queue gets an error in place of a report. Which machines it picks is up to it.
 - Only one job has a reservation. Fillers may delay the jobs behind it.
 - The old choice stands unless another leaves fewer cores idle.
 - Of jobs that ask for the same machines, cores and memory, and end on the same side of the reserved start, the oldest start first.

@@ -1,4 +1,5 @@
 // The old and the new choice of fillers for one queue.
+import ./fairness { could_ever_run, is_fair, keeps_turns, reserves_earliest }
 import ./fillers
 import ./old_scheduler { OldChoice, OldScheduler }
 import ./plan { Plan, fewer_fit, idle_in, less_is_idle }
@@ -10,6 +11,9 @@ pub type Comparison {
   pub readonly chosen: Plan,
   pub readonly fewest_idle: Int,  // No choice can leave fewer cores idle than this.
 }
+  // **Rule 7.** The oldest job that has to wait gets the earliest start that there is.
+  claim is_fair(@gap)
+
   // Both choices keep the old scheduler's reservation.
   claim @first_fit.builds_on(@gap) and @chosen.builds_on(@gap)
 
@@ -19,10 +23,21 @@ pub type Comparison {
   // **Rule 5.** No job waits when there is still room to start it.
   claim every job in 0..@chosen.queue.waiting.size { not @chosen.can_start(job) }
 
+// No job that could run is left waiting, in either choice, unless the reserved start is its own or
+// an older job's. So there's always a start for rule 1 to protect, and it's the right one.
+pub proof fn oldest_is_served(comparison: Comparison, plan: Plan, job: Size) {
+  require plan.builds_on(comparison.gap), job < plan.queue.waiting.size
+  claim if could_ever_run(plan.queue, job) and not plan.starts.any(start => start.job == job) {
+    plan.reservation is some(reserved) and reserved.job <= job
+  }
+}
+
 // The C code's answer would break a rule, so nothing can be built on it.
 pub table OldSchedulerFault | message: Str {
   reservation               | "its reserved start can't be kept"
   in_turn                   | "a job that it starts in turn doesn't fit"
+  out_of_turn               | "it passes over an older job"
+  late                      | "its reserved start is later than it need be"
   filler                    | "one of its fillers doesn't fit, or would delay the reserved start"
 }
 
@@ -44,6 +59,8 @@ fn compare_with(old_choice: OldChoice, queue: Queue, max_steps: Int) -> Comparis
   reserved =
     Plan.new(Frozen.of(queue), old_choice.front.reservation) else fail OldSchedulerFault.reservation
   gap = reserved.extended(old_choice.front.in_turn) else fail OldSchedulerFault.in_turn
+  if not keeps_turns(gap) { fail OldSchedulerFault.out_of_turn }
+  if not reserves_earliest(gap) { fail OldSchedulerFault.late }
   first_fit = gap.extended(old_choice.fillers) else fail OldSchedulerFault.filler
 
   proposal = fillers.propose(gap, old_choice.fillers, max_steps)

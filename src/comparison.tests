@@ -83,6 +83,30 @@ test "an answer from C that would break a rule is refused" {
   expect compare(queue, plenty) fails OldSchedulerFault.filler
 }
 
+fn answer_with(in_turn: [Start], reservation: Reservation?) {
+  OldScheduler.schedule.answer_next(OldChoice {
+    front: Front { in_turn, reservation },
+    fillers: [],
+  })
+}
+
+test "an answer from C that fits, but is unfair to the oldest job, is refused" {
+  queue = gap_with([waiting("wide", 9, 1, 60), waiting("small", 1, 1, 60)])
+  oldest = Reservation { job: 0, machines: [0], at: 60 }
+  small = Start { job: 2, machines: [0] }
+
+  answer_with([], Reservation { ..oldest, job: 1 })
+  expect compare(queue, plenty) fails OldSchedulerFault.out_of_turn
+  answer_with([], none)
+  expect compare(queue, plenty) fails OldSchedulerFault.out_of_turn
+  answer_with([small], each(none, some(oldest)))
+  expect compare(queue, plenty) fails OldSchedulerFault.out_of_turn
+  answer_with([], Reservation { ..oldest, at: each(61, 2_147_483_647) })
+  expect compare(queue, plenty) fails OldSchedulerFault.late
+  answer_with([], oldest)
+  expect compare(queue, plenty) succeeds
+}
+
 // Each machine has 8 cores free, which 5 + 3 or 6 + 2 would fill. First-fit uses up the small jobs
 // first, and leaves 4 cores idle on one machine, 3 on each of 100, and 2 on each of 37.
 test "a cluster too large for one search is still filled" {

@@ -98,22 +98,7 @@ pub fn Plan.new(take queue: Frozen<Queue>, take reservation: Reservation?) -> Pl
     plan.queue == old queue and plan.reservation == old reservation and plan.starts.is_empty()
   }
 
-  var rooms = queue.machines.map(machine => Room { now: machine.capacity, later: machine.capacity })
-  for at, job in queue.running {
-    invariant every machine, room in rooms {
-      every resource: Resource {
-        capacity = share(queue.machines[machine].capacity, resource)
-        share(room.now, resource)
-            == capacity - running_load(queue.running[..at], machine, resource, 0)
-          and share(room.later, resource)
-            == capacity - running_load(queue.running[..at], machine, resource, gap_end(reservation))
-      }
-    }
-
-    later = if job.minutes_left > gap_end(reservation) { job.need } else { nothing }
-    if not occupy(edit rooms, job.machines, job.need, later) { return none }
-  }
-
+  var rooms = try left_by_running(queue, gap_end(reservation))
   if reservation is some(reserved) {
     job = try queue.waiting.get(reserved.job)
     if reserved.machines.size != job.machine_count { return none }
@@ -121,6 +106,58 @@ pub fn Plan.new(take queue: Frozen<Queue>, take reservation: Reservation?) -> Pl
   }
 
   Plan { queue, reservation, starts: [], rooms, started: Set() }
+}
+
+// What the running jobs leave of each machine, now and at a later minute, or none if they don't
+// fit.
+fn left_by_running(queue: Queue, minute: Size) -> List<Room>? {
+  claim if result is some(rooms) { are_left_by(rooms, queue, queue.running, minute) }
+
+  var rooms = queue.machines.map(machine => Room { now: machine.capacity, later: machine.capacity })
+  for at, job in queue.running {
+    invariant are_left_by(rooms, queue, queue.running[..at], minute)
+
+    later = if job.minutes_left > minute { job.need } else { nothing }
+    if not occupy(edit rooms, job.machines, job.need, later) { return none }
+  }
+
+  rooms
+}
+
+spec fn are_left_by(rooms: [Room], queue: Queue, jobs: [RunningJob], minute: Int) -> Bool {
+  rooms.size == queue.machines.size and every machine, room in rooms {
+    every resource: Resource {
+      capacity = share(queue.machines[machine].capacity, resource)
+      share(room.now, resource) == capacity - running_load(jobs, machine, resource, 0)
+        and share(room.later, resource) == capacity - running_load(jobs, machine, resource, minute)
+    }
+  }
+}
+
+// What each machine would have free at this minute if there were no reservation.
+pub fn Plan.free_at(self, minute: Size) -> List<Amount> {
+  claim result.size == @queue.machines.size
+  claim every machine, free in result {
+    every resource: Resource {
+      share(free, resource) == unused(@queue, @starts, none, machine, resource, minute)
+    }
+  }
+
+  var rooms = left_by_running(@queue, minute) else panic("a plan's running jobs fit")
+  for at, start in @starts {
+    invariant rooms.size == @queue.machines.size and every machine, room in rooms {
+      every resource: Resource {
+        share(room.later, resource)
+          == unused(@queue, @starts[..at], none, machine, resource, minute)
+      }
+    }
+
+    job = @queue.waiting[start.job]
+    later = if job.time_limit > minute { job.need } else { nothing }
+    if not occupy(edit rooms, start.machines, job.need, later) { panic("a plan's starts fit") }
+  }
+
+  rooms.map(room => room.later)
 }
 
 // Whether the job could still be running when the reserved one starts.
