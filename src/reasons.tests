@@ -47,3 +47,19 @@ test "the model agrees with each reason, and lets the job start once that's mend
     }
   }
 }
+
+test "other fillers are blamed just when the model has room for the job without them" {
+  var blamed = 0
+  for seed in 0..1_000 {
+    queue = random_queue(u64(seed))
+    comparison = compare(queue, 10_000)
+    without_fillers = Model(queue, comparison.gap.starts, comparison.gap.reservation)
+    for index, job in queue.waiting {
+      wait = wait_of(comparison, index) else continue
+      expect wait.is_passed_over == (without_fillers.first_fit(job) is not none)
+      if wait.is_passed_over { blamed += 1 }
+    }
+  }
+
+  expect blamed >= 100
+}

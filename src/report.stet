@@ -3,7 +3,7 @@ import unicode
 import ./comparison { Comparison }
 import ./plan { Plan }
 import ./queue { Amount, Start, WaitingJob }
-import ./reasons { Reason, why_waiting }
+import ./reasons { Reason, wait_of }
 
 pub fn report(comparison: Comparison) -> Text {
   gap = comparison.gap
@@ -75,13 +75,9 @@ fn waiting_rows(comparison: Comparison) -> List<List<Text>> {
   plan = comparison.chosen
   var rows = List<List<Text>>()
   for index, job in plan.queue.waiting {
-    reason = why_waiting(plan, index) else continue
-    explanation = explain(reason, job, plan)
-    is_passed_over = comparison.gap.can_start(index)
-    rows.push(
-      job_cells(job)
-        + [if is_passed_over { "Other fillers got the room. {explanation}" } else { explanation }]
-    )
+    wait = wait_of(comparison, index) else continue
+    opening = if wait.is_passed_over { "Other fillers got the room. " } else { "" }
+    rows.push(job_cells(job) + ["{opening}{explain(wait.reason, job, plan)}"])
   }
 
   rows
