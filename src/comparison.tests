@@ -1,3 +1,4 @@
+import random
 import ./model { Model }
 import ./old_scheduler { Front }
 import ./queue { Reservation, WaitingJob }
@@ -63,6 +64,56 @@ test "the new choice is the best of all, and keeps every rule, however soon the 
   }
 
   expect improved >= 100  // Otherwise these queues would be too easy to show anything.
+}
+
+// Trying every set is too slow here, so the queue is built around a good one: most of its jobs were
+// placed at random before they were added.
+fn queue_with_hidden_set(seed: u64, machine_count: Size) -> (Queue, List<Start>) {
+  var rng = random.new(seed), hidden = List<Start>()
+  large = waiting("large", 10, 0, 9, machine_count)
+  var queue = Queue { machines: [], running: [], waiting: [large] }
+  for at in 0..machine_count {
+    queue.machines.push(machine("n{at}", 2 * rng.between(6, 8), 4 * rng.between(2, 4)))
+    queue.running.push(running([at], 7, 0, 3))
+  }
+
+  reservation = Reservation {
+    job: 0,
+    machines: List.filled_by(machine_count, at => Size(at)),
+    at: 3,
+  }
+
+  var model = Model(queue, [], reservation)
+  for _ in 0..4 * machine_count {
+    width = if rng.chance(0.3) { rng.between(2, 4) } else { 1 }
+    job = waiting("job", rng.between(2, 6), rng.between(0, 7), rng.between(2, 4), width)
+    var open = model.machines_for(job)
+    rng.shuffle(edit open)
+    if open.size >= width {
+      model.add(job, open[..width])
+      hidden.push(Start { job: queue.waiting.size, machines: open[..width] })
+    }
+
+    if open.size >= width or rng.chance(0.1) { queue.waiting.push(job) }
+  }
+
+  (queue, hidden)
+}
+
+test "with 5 to 40 machines, no hidden set beats what the report says is possible" {
+  var reached = 0
+  for seed in 0..180 {
+    (queue, hidden) = queue_with_hidden_set(u64(seed), 5 + seed % 36)
+    for max_steps in [0, 3_000, 100_000] {
+      comparison = compare(queue, max_steps)
+      rival = Model(queue, hidden, comparison.gap.reservation)
+      expect not rival.is_overbooked()
+      expect 0 <= comparison.fewest_idle <= min(rival.idle_cores(), comparison.chosen.idle_cores())
+      if comparison.fewest_idle == rival.idle_cores() { reached += 1 }
+    }
+  }
+
+  expect reached >= 20  // Otherwise a limit that was one core out would go unnoticed.
 }
 
 test "an answer from C that would break a rule is refused" {
