@@ -1,7 +1,14 @@
 // Limits how many cores any set of fillers could use, for when the search can't try every set. Each
 // limit is the best answer to an easier problem.
 import ./packing { Shape, Supply }
-import ./plan { Room }
+import ./placements {
+  Placement, Rival, cores_used, fit_in, fits_alone, is_ceiling, is_packing, load, total_by_machine,
+  uses_only_idle, worth_at_most,
+}
+import ./plan { Room, idle_in }
+import ./queue { Need, leaner_than_one }
+
+part proofs/ceiling
 
 pub fn most_cores(rooms: [Room], supplies: [Supply], max_steps: Int) -> Int {
   min(filled_separately(rooms, supplies, max_steps), filled_as_one(rooms, supplies))
@@ -31,15 +38,25 @@ fn filled_separately(rooms: [Room], supplies: [Supply], max_steps: Int) -> Int {
 // Supposes that all the free memory is in one machine, and that part of a job can run. The jobs
 // that need the least memory for each core then go first.
 fn filled_as_one(rooms: [Room], supplies: [Supply]) -> Int {
+  claim is_ceiling(rooms, supplies, result)
+  claim result <= idle_in(rooms)
+
   var leanest_first = copy supplies
   leanest_first.sort_with((a, b) => a.shape.need.is_leaner_than(b.shape.need))
+  proof leanness_is_an_order(supplies)
+  prove is_leanest_first(leanest_first)
+  proof idle_is_a_ceiling(rooms, supplies)
 
   idle = rooms.sum(room => room.now.cores)
   var total = 0, memory = rooms.sum(room => if room.now.cores > 0 { room.now.memory } else { 0 })
-  for supply in leanest_first {
+  for at, supply in leanest_first {
+    invariant total == all_cores(leanest_first[..at]) and 0 <= total <= idle
+    invariant memory == usable_memory(rooms) - all_memory(leanest_first[..at]) and memory >= 0
+
     need = supply.shape.need
     pieces = supply.count * supply.shape.machine_count
     if need.memory > 0 and memory / need.memory < pieces {
+      proof memory_is_a_ceiling(rooms, supplies, leanest_first, at)
       return Int(min(i128(total) + i128(memory) * need.cores / need.memory, idle))
     }
 
@@ -48,5 +65,6 @@ fn filled_as_one(rooms: [Room], supplies: [Supply]) -> Int {
     memory -= pieces * need.memory
   }
 
+  proof supply_is_a_ceiling(rooms, supplies, leanest_first)
   total
 }

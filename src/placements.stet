@@ -1,0 +1,150 @@
+// Any set of fillers that a search could be compared with, in the terms that the claims for rule 6
+// use. None of this is built into the program.
+import ./packing { Shape, Supply }
+import ./plan { Room, idle_in }
+
+// One job of a set. `supply` and `machines` are positions in the lists of supplies and of rooms.
+pub spec data Placement { supply: Int, shape: Shape, machines: List<Int> }
+
+pub spec data Rival { jobs: List<Placement> }
+
+// No set of these supplies that fits these rooms uses more cores than this.
+pub spec fn is_ceiling(rooms: [Room], supplies: [Supply], cores: Int) -> Bool {
+  opaque
+  every rival: Rival {
+    if is_packing(rooms, supplies, rival.jobs) { cores_used(rival.jobs) <= cores }
+  }
+}
+
+pub spec fn is_packing(rooms: [Room], supplies: [Supply], jobs: [Placement]) -> Bool {
+  fit_in(rooms, jobs) and come_from(supplies, jobs)
+}
+
+// Each job has all its machines, and no supply gives more jobs than it has.
+pub spec fn come_from(supplies: [Supply], jobs: [Placement]) -> Bool {
+  jobs.all(
+    job => 0 <= job.supply < supplies.size
+      and job.shape == supplies[job.supply].shape
+      and job.machines.size == job.shape.machine_count
+  ) and every at in 0..supplies.size { jobs.count(job => job.supply == at) <= supplies[at].count }
+}
+
+// Each job is on different machines, and together they overfill none.
+pub spec fn fit_in(rooms: [Room], jobs: [Placement]) -> Bool {
+  jobs.all(job => are_among(job.machines, rooms.size)) and every at in 0..rooms.size {
+    every measure: Measure { load(jobs, at, measure) <= space(rooms[at], measure) }
+  }
+}
+
+pub spec fn are_among(machines: [Int], count: Int) -> Bool {
+  machines.all(machine => 0 <= machine < count) and every i in 0..machines.size {
+    every j in 0..i { machines[i] != machines[j] }
+  }
+}
+
+// The four numbers of a Room.
+pub type Measure = cores | memory | cores_later | memory_later
+
+pub spec fn space(room: Room, measure: Measure) -> Int {
+  match measure {
+    :cores => room.now.cores
+    :memory => room.now.memory
+    :cores_later => room.later.cores
+    :memory_later => room.later.memory
+  }
+}
+
+pub spec fn taken(shape: Shape, measure: Measure) -> Int {
+  claim result >= 0
+
+  match measure {
+    :cores => shape.need.cores
+    :memory => shape.need.memory
+    :cores_later => if shape.outlasts_gap { shape.need.cores } else { 0 }
+    :memory_later => if shape.outlasts_gap { shape.need.memory } else { 0 }
+  }
+}
+
+pub spec fn load(jobs: [Placement], machine: Int, measure: Measure) -> Int {
+  jobs.sum(job => if job.machines.has(machine) { taken(job.shape, measure) } else { 0 })
+}
+
+// What the job takes of all its machines.
+pub spec fn taken_in_all(job: Placement, measure: Measure) -> Int {
+  claim result >= 0
+
+  job.machines.size * taken(job.shape, measure)
+}
+
+pub spec fn total(jobs: [Placement], measure: Measure) -> Int {
+  jobs.sum(job => taken_in_all(job, measure))
+}
+
+pub spec fn cores_used(jobs: [Placement]) -> Int { total(jobs, :cores) }
+
+pub proof fn stays_under(rooms: [Room], supplies: [Supply], cores: Int, rival: Rival) {
+  require is_ceiling(rooms, supplies, cores), is_packing(rooms, supplies, rival.jobs)
+  claim cores_used(rival.jobs) <= cores
+}
+
+pub proof fn counted_once(machines: [Int], count: Int) {
+  require are_among(machines, count)
+  claim range_list(0, count).count(at => machines.has(at)) == machines.size
+
+  if machines.last() is some(last) {
+    others = machines[..machines.size - 1]
+    counted_once(others, count)
+    prove every at in 0..count { machines.has(at) == (others.has(at) or at == last) }
+    count_differs_at(range_list(0, count), last, at => machines.has(at), at => others.has(at))
+  }
+}
+
+pub proof fn total_by_machine(jobs: [Placement], count: Int, measure: Measure) {
+  require jobs.all(job => are_among(job.machines, count))
+  claim total(jobs, measure) == range_list(0, count).sum(at => load(jobs, at, measure))
+
+  if jobs.last() is some(job) {
+    total_by_machine(jobs[..jobs.size - 1], count, measure)
+    counted_once(job.machines, count)
+    sum_scaled(
+      range_list(0, count),
+      taken(job.shape, measure),
+      at => Int(job.machines.has(at)),
+      at => if job.machines.has(at) { taken(job.shape, measure) } else { 0 },
+    )
+  }
+}
+
+// A job of a set that fits would fit each of its machines alone.
+pub proof fn fits_alone(rooms: [Room], jobs: [Placement], job: Placement, machine: Int) {
+  require fit_in(rooms, jobs), jobs.has(job), job.machines.has(machine)
+  claim 0 <= machine < rooms.size and rooms[machine].fits(job.shape.need, job.shape.outlasts_gap)
+
+  prove every measure: Measure { taken(job.shape, measure) <= load(jobs, machine, measure) }
+  prove taken(job.shape, :cores) <= space(rooms[machine], :cores)
+  prove taken(job.shape, :memory) <= space(rooms[machine], :memory)
+  prove taken(job.shape, :cores_later) <= space(rooms[machine], :cores_later)
+  prove taken(job.shape, :memory_later) <= space(rooms[machine], :memory_later)
+}
+
+pub proof fn uses_only_idle(rooms: [Room], jobs: [Placement]) {
+  require fit_in(rooms, jobs)
+  claim cores_used(jobs) <= idle_in(rooms)
+
+  total_by_machine(jobs, rooms.size, :cores)
+  prove every at in 0..rooms.size { load(jobs, at, :cores) <= rooms[at].now.cores }
+}
+
+// If each job from a supply is worth the same, no set is worth more than all that have some worth.
+pub proof fn worth_at_most(supplies: [Supply], jobs: [Placement], worth: fn(Shape) -> Int) {
+  require come_from(supplies, jobs)
+  claim jobs.sum(job => worth(job.shape))
+    <= supplies.sum(supply => supply.count * max(worth(supply.shape), 0))
+
+  if jobs.last() is some(last) {
+    supply = supplies[last.supply]
+    prove supply.count >= 1
+    fewer = supplies.with_item_at(last.supply, Supply { ..supply, count: supply.count - 1 })
+    worth_at_most(fewer, jobs[..jobs.size - 1], worth)
+  }
+}
