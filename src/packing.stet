@@ -2,8 +2,14 @@
 //
 // A piece is one job's share of one machine. The search adds pieces in order of shape and then of
 // machine, and backs out when what's left can't beat the best set so far.
-import ./plan { Room }
-import ./queue { Amount, Need, Positive }
+import ./placements {
+  Measure, Placement, Rival, cores_used, fit_in, load, space, taken, taken_in_all, total,
+  total_by_machine, uses_only_idle,
+}
+import ./plan { Room, idle_in }
+import ./queue { Amount, Need, Positive, leaner_than_one }
+
+part proofs/pruning
 
 // All that the search needs to know of a job. Jobs of one shape are interchangeable.
 pub data Shape { machine_count: Positive, need: Need, outlasts_gap: Bool }
@@ -92,8 +98,14 @@ fn Search.new(given: [Room], supplies: [Supply], to_beat: Int, steps: Int) -> Se
 }
 
 fn summarize(kinds: [Kind], idle: Int) -> List<Rest> {
+  proved require idle >= 0 and kinds.all(kind => kind.available >= 0)
+  claim summarizes(result, kinds, idle)
+
   var rests = List<Rest>()
-  for kind in reverse kinds {
+  for at, kind in reverse kinds {
+    invariant rests.size == kinds.size - at
+      and every back, rest in rests { is_summary(rest, kinds[kinds.size - 1 - back..], idle) }
+
     need = kind.shape.need
     after = rests.last() else Rest { cores: 0, short_cores: 0, smallest: need, leanest: need }
     cores = kind.available * need.cores
@@ -106,6 +118,8 @@ fn summarize(kinds: [Kind], idle: Int) -> List<Rest> {
       },
       leanest: if need.is_leaner_than(after.leanest) { need } else { after.leanest },
     })
+
+    proof summary_grows(after, rests[rests.size - 1], kinds[at..], idle)
   }
 
   rests.reverse()
@@ -181,6 +195,9 @@ fn Search.find_room(self, kind: Kind, from: Size, tried: Room?) -> Size? {
 
 // Pieces of this kind and later ones can't add more cores than this.
 fn Search.most_to_gain(self, kind: Size) -> Int {
+  require kind < @rests.size
+  claim result == gain_limit(@rests[kind], @rooms)
+
   rest = @rests[kind]
   var usable = 0, usable_for_long = 0
   for room in @rooms {
