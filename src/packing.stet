@@ -3,13 +3,14 @@
 // A piece is one job's share of one machine. The search adds pieces in order of shape and then of
 // machine, and backs out when what's left can't beat the best set so far.
 import ./placements {
-  Measure, Placement, Rival, cores_used, fit_in, load, space, taken, taken_in_all, total,
-  total_by_machine, uses_only_idle,
+  Measure, Placement, Rival, are_among, cores_used, fit_in, fits_alone, fits_when_moved,
+  fits_without, moved, needs_as_many_rooms, without_machine, load, space, taken, taken_in_all,
+  total, total_by_machine, uses_only_idle,
 }
 import ./plan { Room, idle_in }
 import ./queue { Amount, Need, Positive, leaner_than_one }
 
-part proofs/pruning
+part proofs/branching, proofs/pruning
 
 // All that the search needs to know of a job. Jobs of one shape are interchangeable.
 pub data Shape { machine_count: Positive, need: Need, outlasts_gap: Bool }

@@ -148,3 +148,107 @@ pub proof fn worth_at_most(supplies: [Supply], jobs: [Placement], worth: fn(Shap
     worth_at_most(fewer, jobs[..jobs.size - 1], worth)
   }
 }
+
+// A job that's only on machines from `from` on has as many rooms there that it fits.
+pub proof fn needs_as_many_rooms(rooms: [Room], jobs: [Placement], job: Placement, from: Int) {
+  require fit_in(rooms, jobs), jobs.has(job), 0 <= from <= rooms.size
+  require job.machines.all(machine => machine >= from)
+  claim job.machines.size
+    <= rooms[from..].count(room => room.fits(job.shape.need, job.shape.outlasts_gap))
+
+  counted_once(job.machines, rooms.size)
+  range_list_join(0, from, rooms.size)
+  prove range_list(0, from).count(at => job.machines.has(at)) == 0
+  prove every at in from..rooms.size {
+    if job.machines.has(at) { rooms[at].fits(job.shape.need, job.shape.outlasts_gap) }
+  } by {
+    fits_alone(rooms, jobs, job, at)
+  }
+
+  prove range_list(from, rooms.size).count(at => job.machines.has(at))
+    <= rooms[from..].count(room => room.fits(job.shape.need, job.shape.outlasts_gap))
+}
+
+pub spec fn without_machine(job: Placement, machine: Int) -> Placement {
+  at = job.machines.find(machine) else return job
+  Placement { ..job, machines: job.machines.without(at) }
+}
+
+// If one piece is taken from a set and from its room, the rest of the set still fits.
+pub proof fn fits_without(rooms: [Room], jobs: [Placement], at: Int, machine: Int) {
+  require fit_in(rooms, jobs),
+    0 <= at < jobs.size,
+    jobs[at].machines.has(machine),
+    0 <= machine < rooms.size
+
+  spec shape = jobs[at].shape
+  spec rest = without_machine(jobs[at], machine)
+
+  require rooms[machine].fits(shape.need, shape.outlasts_gap)
+
+  claim rest.machines.size == jobs[at].machines.size - 1
+  claim every other in rest.machines { other != machine and jobs[at].machines.has(other) }
+  claim cores_used(jobs.with_item_at(at, rest)) == cores_used(jobs) - shape.need.cores
+  claim fit_in(
+    rooms.with_item_at(machine, rooms[machine].minus(shape.need, shape.outlasts_gap)),
+    jobs.with_item_at(at, rest),
+  )
+
+  prove are_among(jobs[at].machines, rooms.size)
+  prove are_among(rest.machines, rooms.size)
+  prove every other in 0..rooms.size {
+    rest.machines.has(other) == (other != machine and jobs[at].machines.has(other))
+  }
+
+  prove every other in 0..rooms.size {
+    every measure: Measure {
+      load(jobs.with_item_at(at, rest), other, measure)
+        == load(jobs, other, measure) - if other == machine { taken(shape, measure) } else { 0 }
+    }
+  }
+}
+
+// The same job, with each machine's position looked up in `to`.
+pub spec fn moved(job: Placement, to: [Int]) -> Placement {
+  Placement { ..job, machines: job.machines.map(machine => to.get(machine) else -1) }
+}
+
+// A set still fits if its rooms are listed in another order. `back` undoes `to`.
+pub proof fn fits_when_moved(
+  before: [Room],
+  after: [Room],
+  jobs: [Placement],
+  to: [Int],
+  back: [Int],
+) {
+  require fit_in(before, jobs), to.size == before.size, back.size == after.size
+  require every at, room in after { 0 <= back[at] < before.size and room == before[back[at]] }
+  require every at, room in before {
+    room.now.cores == 0 or (0 <= to[at] < after.size and back[to[at]] == at)
+  }
+
+  claim fit_in(after, jobs.map(job => moved(job, to)))
+  claim cores_used(jobs.map(job => moved(job, to))) == cores_used(jobs)
+
+  prove every job in jobs {
+    every machine in job.machines {
+      0 <= machine < to.size and 0 <= to[machine] < after.size and back[to[machine]] == machine
+    }
+  } by {
+    fits_alone(before, jobs, job, machine)
+  }
+
+  prove every job in jobs { are_among(moved(job, to).machines, after.size) } by {
+    prove are_among(job.machines, before.size)
+  }
+
+  prove every at in 0..after.size {
+    every measure: Measure {
+      load(jobs.map(job => moved(job, to)), at, measure) <= load(jobs, back[at], measure)
+    }
+  } by {
+    prove every job in jobs {
+      if moved(job, to).machines.has(at) { job.machines.has(back[at]) }
+    }
+  }
+}

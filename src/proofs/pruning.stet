@@ -134,7 +134,7 @@ proof fn room_is_usable(rest: Rest, rooms: [Room], jobs: [Placement], at: Int) {
   load_is_usable(rest, rooms[at].later, load(jobs, at, :cores_later), load(jobs, at, :memory_later))
 }
 
-pub proof fn gains_no_more(
+proof fn gains_no_more(
   rest: Rest,
   kinds: [Kind],
   first: Int,
