@@ -10,7 +10,7 @@ import ./placements {
 import ./plan { Room, idle_in }
 import ./queue { Amount, Need, Positive, leaner_than_one }
 
-part proofs/branching, proofs/pruning
+part proofs/branching, proofs/pruning, proofs/walking
 
 // All that the search needs to know of a job. Jobs of one shape are interchangeable.
 pub data Shape { machine_count: Positive, need: Need, outlasts_gap: Bool }
@@ -61,9 +61,13 @@ type Search {
   best: List<Piece>? = none,
   best_cores: Int,
   steps: Int,
+  root: ProofOnly<Node>,  // The rooms and kinds before any piece was placed.
 }
 
 fn Search.new(given: [Room], supplies: [Supply], to_beat: Int, steps: Int) -> Search {
+  claim result.is_on_path() and result.pieces.is_empty() and result.best_cores == to_beat
+  claim result.root.cores == 0 and result.root.first == Piece { kind: 0, room: 0 }
+
   // With the tightest room first, large rooms are saved for large jobs, and equal ones are
   // together.
   var machines = List.filled_by(given.size, at => Size(at))
@@ -95,6 +99,7 @@ fn Search.new(given: [Room], supplies: [Supply], to_beat: Int, steps: Int) -> Se
     rests,
     best_cores: to_beat,
     steps: steps - supplies.size * rooms.size,
+    root: proof_only(root_of(rooms, kinds)),
   }
 }
 
@@ -136,8 +141,17 @@ fn Rest.usable_cores(self, amount: Amount) -> Int {
 
 // Returns false if the steps ran out.
 fn Search.run(edit self) -> Bool {
+  proved require @is_on_path() and @pieces.is_empty()
+  proved require @root.cores == 0 and @root.first == Piece { kind: 0, room: 0 }
+  claim if result { is_settled(old @root, @bar()) }
+  claim old @best_cores <= @best_cores <= max(old @best_cores, old @root.idle)
+
   var from = Piece { kind: 0, room: 0 }, tried: Room? = none
+  proof enter(@root, @bar())
   while @steps > 0 {
+    invariant @root == old @root and @is_on_path() and may_resume(@node(), from, tried, @bar())
+    invariant old @best_cores <= @best_cores <= max(old @best_cores, @root.idle)
+
     if @next_piece(from, tried) is some(piece) {
       from = @place(piece)
       tried = none
@@ -154,20 +168,40 @@ fn Search.run(edit self) -> Bool {
 // Returns the first piece, at `from` or after it, that fits and could lead to a better set. A room
 // that's just like the one that was `tried` would lead to the same sets, so it's skipped.
 fn Search.next_piece(edit self, from: Piece, tried: Room?) -> Piece? {
+  proved require @is_on_path() and may_resume(@node(), from, tried, @bar())
+  claim self == Search { ..old self, steps: @steps }
+  claim if result is some(piece) {
+    may_place(@node(), piece, @bar())
+  } else {
+    is_settled(@node(), @bar())
+  }
+
+  proof path_is_in_step(@root, @pieces, @bar())
   for at in from.kind..@kinds.size {
+    invariant is_tried(@node(), at, if at == from.kind { from.room } else { 0 }, @bar())
+
     @steps -= @rooms.size
-    if @cores + @most_to_gain(at) <= @best_cores { return none }
+    if @cores + @most_to_gain(at) <= @best_cores {
+      proof back_out(@node(), @rests, at, if at == from.kind { from.room } else { 0 }, @bar())
+      return none
+    }
 
     kind = @kinds[at]
-    room = if at == from.kind {
-      @find_room(kind, from.room, tried)
-    } else {
-      @find_room(kind, 0, none)
-    }
+    (first, twin) = if at == from.kind { (from.room, tried) } else { (0, none) }
+    room = @find_room(kind, first, twin)
+    proof move_on(self, Piece { kind: at, room: first }, twin, room)
 
     if room is some(found) { return Piece { kind: at, room: found } }
     if kind.is_midway() { return none }
   }
+
+  proof back_out(
+    @node(),
+    @rests,
+    @kinds.size,
+    if @kinds.size == from.kind { from.room } else { 0 },
+    @bar(),
+  )
 
   none
 }
@@ -177,9 +211,18 @@ fn Kind.is_midway(self) -> Bool { @placed % @shape.machine_count != 0 }
 
 // Finds a room for the kind's next piece, with enough after it for the rest of that job.
 fn Search.find_room(self, kind: Kind, from: Size, tried: Room?) -> Size? {
+  proved require from <= @rooms.size and kind.placed >= 0
+  claim is_found(result, @rooms, kind, from, tried)
+
   if kind.placed == kind.available { return none }
   var first: Size? = none, owed = kind.shape.machine_count - kind.placed % kind.shape.machine_count
+  spec unskipped = first_unskipped(@rooms, kind.shape, from, tried)
+  spec owed_at_first = owed
   for at in from..@rooms.size {
+    invariant if first is some(found) { found == unskipped < at } else { at <= unskipped }
+    invariant owed >= 1
+      and owed == owed_at_first - rooms_for(@rooms[min(unskipped, at)..at], kind.shape)
+
     room = @rooms[at]
     if not room.fits(kind.shape.need, kind.shape.outlasts_gap) { continue }
     if first is none {
@@ -212,6 +255,11 @@ fn Search.most_to_gain(self, kind: Size) -> Int {
 
 // Returns where to look for the next piece.
 fn Search.place(edit self, piece: Piece) -> Piece {
+  proved require @is_on_path() and may_place(@node(), piece, @bar())
+  claim @root == old @root and @is_on_path() and may_resume(@node(), result, none, @bar())
+  claim old @best_cores <= @best_cores <= max(old @best_cores, @root.idle)
+
+  proof go_down(@root, @pieces, piece, @bar())
   shape = @kinds[piece.kind].shape
   @rooms[piece.room] = @rooms[piece.room].minus(shape.need, shape.outlasts_gap)
   @kinds[piece.kind].placed += 1
@@ -230,7 +278,18 @@ fn Search.place(edit self, piece: Piece) -> Piece {
 }
 
 fn Search.take_back(edit self) -> Piece? {
+  proved require @is_on_path() and is_settled(@node(), @bar())
+  claim @root == old @root and @best_cores == old @best_cores and @is_on_path()
+  claim if result is some(piece) {
+    has_room(@node(), piece.kind, piece.room)
+      and is_open(@node(), piece.kind, piece.room)
+      and is_tried(@node(), piece.kind, piece.room + 1, @bar())
+  } else {
+    is_settled(@root, @bar())
+  }
+
   piece = try @pieces.pop()
+  proof skip_settled(@node(), piece, @bar())
   shape = @kinds[piece.kind].shape
   @rooms[piece.room] = @rooms[piece.room].plus(shape.need, shape.outlasts_gap)
   @kinds[piece.kind].placed -= 1

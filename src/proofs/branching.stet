@@ -156,7 +156,7 @@ proof fn settled_ending(node: Node, bar: Int, ending: Ending) {
   claim is_under(node, ending, bar)
 }
 
-pub proof fn raise_bar(node: Node, kind: Int, room: Int, bar: Int, higher: Int) {
+proof fn raise_bar(node: Node, kind: Int, room: Int, bar: Int, higher: Int) {
   require is_tried(node, kind, room, bar), bar <= higher
   claim is_tried(node, kind, room, higher)
 
@@ -170,7 +170,7 @@ pub proof fn raise_bar(node: Node, kind: Int, room: Int, bar: Int, higher: Int) 
 }
 
 // The search starts on a node at the first position that an ending can have.
-pub proof fn enter(node: Node, bar: Int) {
+proof fn enter(node: Node, bar: Int) {
   require is_valid(node), node.owed > 0 or node.cores <= bar
 
   spec room = if node.owed > 0 { node.next } else { node.first.room }
@@ -228,7 +228,7 @@ proof fn ending_of_child(node: Node, piece: Piece, bar: Int, ending: Ending) {
   settled_ending(below, bar, shorter)
 }
 
-pub proof fn skip_settled(node: Node, piece: Piece, bar: Int) {
+proof fn skip_settled(node: Node, piece: Piece, bar: Int) {
   require is_tried(node, piece.kind, piece.room, bar), has_room(node, piece.kind, piece.room)
   require is_settled(child(node, piece), bar)
   claim is_tried(node, piece.kind, piece.room + 1, bar)
@@ -245,7 +245,7 @@ pub proof fn skip_settled(node: Node, piece: Piece, bar: Int) {
   }
 }
 
-pub proof fn skip_full(node: Node, kind: Int, room: Int, bar: Int) {
+proof fn skip_full(node: Node, kind: Int, room: Int, bar: Int) {
   require is_tried(node, kind, room, bar), not has_room(node, kind, room)
   claim is_tried(node, kind, room + 1, bar)
 
@@ -291,7 +291,7 @@ proof fn ending_with_twin(node: Node, kind: Int, twin: Int, room: Int, bar: Int,
   tried_ending(node, kind, room, bar, traded)
 }
 
-pub proof fn skip_twin(node: Node, kind: Int, twin: Int, room: Int, bar: Int) {
+proof fn skip_twin(node: Node, kind: Int, twin: Int, room: Int, bar: Int) {
   require is_tried(node, kind, room, bar), is_open(node, kind, twin)
   require twin < room < node.rooms.size, node.rooms[twin] == node.rooms[room]
   claim is_tried(node, kind, room + 1, bar)
@@ -335,7 +335,7 @@ proof fn hopeless_ending(node: Node, kind: Int, room: Int, ending: Ending) {
   }
 }
 
-pub proof fn skip_kind(node: Node, kind: Int, room: Int, bar: Int) {
+proof fn skip_kind(node: Node, kind: Int, room: Int, bar: Int) {
   require is_tried(node, kind, room, bar), is_hopeless(node, kind, room)
   claim if node.owed > 0 { is_settled(node, bar) } else { is_tried(node, kind + 1, 0, bar) }
 
@@ -370,7 +370,7 @@ proof fn untried_is_later(node: Node, kind: Int, room: Int, ending: Ending) {
 }
 
 // The search backs out if the kinds have run out, or if those that are left can't gain enough.
-pub proof fn back_out(node: Node, rests: [Rest], kind: Int, room: Int, bar: Int) {
+proof fn back_out(node: Node, rests: [Rest], kind: Int, room: Int, bar: Int) {
   require is_valid(node), is_tried(node, kind, room, bar), summarizes(rests, node.kinds, node.idle)
   require kind == rests.size
     or (kind < rests.size and node.cores + gain_limit(rests[kind], node.rooms) <= bar)
