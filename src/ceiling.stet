@@ -2,8 +2,8 @@
 // limit is the best answer to an easier problem.
 import ./packing { Shape, Supply }
 import ./placements {
-  Placement, Rival, cores_used, fit_in, fits_alone, is_ceiling, is_packing, load, total_by_machine,
-  uses_only_idle, worth_at_most,
+  Placement, Rival, stays_under, Measure, cores_used, fit_in, fits_alone, is_ceiling, is_packing,
+  load, total_by_machine, uses_only_idle, worth_at_most,
 }
 import ./plan { Room, idle_in }
 import ./queue { Need, leaner_than_one }
@@ -11,17 +11,25 @@ import ./queue { Need, leaner_than_one }
 part proofs/ceiling
 
 pub fn most_cores(rooms: [Room], supplies: [Supply], max_steps: Int) -> Int {
+  claim is_ceiling(rooms, supplies, result) and result <= idle_in(rooms)
+
   min(filled_separately(rooms, supplies, max_steps), filled_as_one(rooms, supplies))
 }
 
 // Supposes that each machine has its own pick of all the jobs.
 fn filled_separately(rooms: [Room], supplies: [Supply], max_steps: Int) -> Int {
+  claim is_ceiling(rooms, supplies, result)
+
   pieces =
     supplies.map(supply => Supply { ..supply, shape: Shape { ..supply.shape, machine_count: 1 } })
   var total = 0, steps_left = max_steps
   for at, room in rooms {
+    invariant limits_first(rooms, supplies, at, total)
+
     allowed = steps_left / (rooms.size - at)
     if allowed <= pieces.size {
+      proof idle_is_a_ceiling([room], pieces)
+      proof one_more_machine(rooms, supplies, pieces, at, total, room.now.cores)
       total += room.now.cores
       continue
     }
@@ -29,8 +37,13 @@ fn filled_separately(rooms: [Room], supplies: [Supply], max_steps: Int) -> Int {
     var steps = allowed
     outcome = packing.pack([room], pieces, 0, edit steps)
     steps_left -= allowed - steps
-    total += if outcome.is_finished { outcome.cores } else { room.now.cores }
+    most = if outcome.is_finished { outcome.cores } else { room.now.cores }
+    proof idle_is_a_ceiling([room], pieces)
+    proof one_more_machine(rooms, supplies, pieces, at, total, most)
+    total += most
   }
+
+  proof all_machines(rooms, supplies, total)
 
   total
 }

@@ -3,14 +3,14 @@
 // A piece is one job's share of one machine. The search adds pieces in order of shape and then of
 // machine, and backs out when what's left can't beat the best set so far.
 import ./placements {
-  Measure, Placement, Rival, are_among, cores_used, fit_in, fits_alone, fits_when_moved,
-  fits_without, moved, needs_as_many_rooms, without_machine, load, space, taken, taken_in_all,
-  total, total_by_machine, uses_only_idle,
+  Measure, Placement, Rival, are_among, come_from, is_ceiling, is_packing, cores_used, fit_in,
+  fits_alone, fits_when_moved, fits_without, moved, needs_as_many_rooms, without_machine, load,
+  space, taken, taken_in_all, total, total_by_machine, uses_only_idle,
 }
 import ./plan { Room, idle_in }
 import ./queue { Amount, Need, Positive, leaner_than_one }
 
-part proofs/branching, proofs/pruning, proofs/walking
+part proofs/branching, proofs/pruning, proofs/setup, proofs/walking
 
 // All that the search needs to know of a job. Jobs of one shape are interchangeable.
 pub data Shape { machine_count: Positive, need: Need, outlasts_gap: Bool }
@@ -31,6 +31,10 @@ pub data Outcome {
 // Looks for a set that uses more than `to_beat` cores, and uses up a step for each room that it
 // looks at. It tries the supplies in the order given.
 pub fn pack(rooms: [Room], supplies: [Supply], to_beat: Int, edit steps: Int) -> Outcome {
+  // A search that finishes has missed no better set.
+  claim if result.is_finished and to_beat >= 0 { is_ceiling(rooms, supplies, result.cores) }
+  claim to_beat <= result.cores <= max(to_beat, idle_in(rooms))
+
   var search = Search(rooms, supplies, to_beat, steps)
   is_finished = search.run()
   steps = search.steps
@@ -67,6 +71,10 @@ type Search {
 fn Search.new(given: [Room], supplies: [Supply], to_beat: Int, steps: Int) -> Search {
   claim result.is_on_path() and result.pieces.is_empty() and result.best_cores == to_beat
   claim result.root.cores == 0 and result.root.first == Piece { kind: 0, room: 0 }
+  claim result.root.idle == idle_in(given)
+  claim every bar: Int {
+    if is_settled(result.root, bar) { is_ceiling(given, supplies, bar) }
+  }
 
   // With the tightest room first, large rooms are saved for large jobs, and equal ones are
   // together.
@@ -74,10 +82,14 @@ fn Search.new(given: [Room], supplies: [Supply], to_beat: Int, steps: Int) -> Se
   machines.retain(at => given[at].now.cores > 0)
   machines.sort_by(at => (given[at].now.cores, given[at].now.memory, given[at].later.cores))
   rooms = machines.map(at => given[at])
+  prove are_rooms_of(rooms, machines, given)
+  prove idle_in(rooms) == idle_in(given)
 
   idle = rooms.sum(room => room.now.cores)
   var kinds = List<Kind>()
   for supply, each in supplies {
+    invariant are_kinds_of(kinds, supplies, supply, rooms)
+
     shape = each.shape
     if each.count == 0 or shape.machine_count > rooms.size { continue }
     if rooms.count(room => room.fits(shape.need, shape.outlasts_gap)) < shape.machine_count {
@@ -89,6 +101,12 @@ fn Search.new(given: [Room], supplies: [Supply], to_beat: Int, steps: Int) -> Se
       shape,
       available: min(each.count, idle / shape.cores()) * shape.machine_count,
     })
+  }
+
+  prove every bar: Int {
+    if is_settled(root_of(rooms, kinds), bar) { is_ceiling(given, supplies, bar) }
+  } by {
+    nothing_is_left_out(given, supplies, machines, rooms, kinds, bar)
   }
 
   rests = summarize(kinds, idle)

@@ -51,6 +51,79 @@ proof fn idle_is_a_ceiling(rooms: [Room], supplies: [Supply]) {
   }
 }
 
+// No set uses more cores than this on the first `count` machines.
+spec fn limits_first(rooms: [Room], supplies: [Supply], count: Int, cores: Int) -> Bool {
+  every rival: Rival {
+    if is_packing(rooms, supplies, rival.jobs) {
+      range_list(0, count).sum(at => load(rival.jobs, at, :cores)) <= cores
+    }
+  }
+}
+
+spec fn piece_of(job: Placement) -> Placement {
+  Placement { ..job, shape: Shape { ..job.shape, machine_count: 1 }, machines: [0] }
+}
+
+spec fn are_pieces_of(pieces: [Supply], supplies: [Supply]) -> Bool {
+  pieces == supplies.map(supply => Supply {
+    ..supply,
+    shape: Shape { ..supply.shape, machine_count: 1 },
+  })
+}
+
+// What a set puts on one machine is itself a set of pieces for that machine.
+proof fn share_of_machine(
+  rooms: [Room],
+  supplies: [Supply],
+  pieces: [Supply],
+  at: Size,
+  most: Int,
+  jobs: [Placement],
+) {
+  require at < rooms.size, are_pieces_of(pieces, supplies), is_ceiling([rooms[at]], pieces, most)
+  require is_packing(rooms, supplies, jobs)
+  claim load(jobs, at, :cores) <= most
+
+  here = jobs.filter(job => job.machines.has(at)).map(job => piece_of(job))
+  prove every measure: Measure { load(here, 0, measure) == load(jobs, at, measure) }
+  prove cores_used(here) == load(here, 0, :cores)
+  prove every supply in 0..supplies.size {
+    here.count(job => job.supply == supply) <= jobs.count(job => job.supply == supply)
+  }
+
+  stays_under([rooms[at]], pieces, most, Rival { jobs: here })
+}
+
+proof fn one_more_machine(
+  rooms: [Room],
+  supplies: [Supply],
+  pieces: [Supply],
+  at: Size,
+  cores: Int,
+  most: Int,
+) {
+  require at < rooms.size, are_pieces_of(pieces, supplies), is_ceiling([rooms[at]], pieces, most)
+  require limits_first(rooms, supplies, at, cores)
+  claim limits_first(rooms, supplies, at + 1, cores + most)
+
+  prove every rival: Rival {
+    if is_packing(rooms, supplies, rival.jobs) { load(rival.jobs, at, :cores) <= most }
+  } by {
+    share_of_machine(rooms, supplies, pieces, at, most, rival.jobs)
+  }
+}
+
+proof fn all_machines(rooms: [Room], supplies: [Supply], cores: Int) {
+  require limits_first(rooms, supplies, rooms.size, cores)
+  claim is_ceiling(rooms, supplies, cores)
+
+  prove every rival: Rival {
+    if is_packing(rooms, supplies, rival.jobs) { cores_used(rival.jobs) <= cores }
+  } by {
+    total_by_machine(rival.jobs, rooms.size, :cores)
+  }
+}
+
 proof fn supply_is_a_ceiling(rooms: [Room], supplies: [Supply], sorted: [Supply]) {
   require is_permutation(sorted, supplies)
   claim is_ceiling(rooms, supplies, all_cores(sorted))
