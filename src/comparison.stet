@@ -23,6 +23,10 @@ pub type Comparison {
   // **Rule 5.** No job waits when there is still room to start it.
   claim every job in 0..@chosen.queue.waiting.size { not @chosen.can_start(job) }
 
+  // **Rule 6.** No other choice of fillers leaves fewer cores idle than `fewest_idle`.
+  claim @gap.leaves_at_least(@fewest_idle)
+  claim 0 <= @fewest_idle <= idle_in(@chosen.rooms)
+
 // No job that could run is left waiting, in either choice, unless the reserved start is its own or
 // an older job's. So there's always a start for rule 1 to protect, and it's the right one.
 pub proof fn oldest_is_served(comparison: Comparison, plan: Plan, job: Size) {
@@ -96,4 +100,17 @@ fn top_up(edit plan: Plan) {
   }
 }
 
-pub fn Comparison.is_best_possible(self) -> Bool { @chosen.idle_cores() == @fewest_idle }
+// How many more cores than the new choice another one might use.
+pub fn Comparison.most_missed(self) -> Int {
+  claim 0 <= result <= idle_in(@chosen.rooms)
+  claim @gap.leaves_at_least(idle_in(@chosen.rooms) - result)
+
+  @chosen.idle_cores() - @fewest_idle
+}
+
+pub fn Comparison.is_best_possible(self) -> Bool {
+  // **Rule 6.** A choice is only called the best possible if no other leaves fewer cores idle.
+  claim if result { @gap.leaves_at_least(idle_in(@chosen.rooms)) }
+
+  @most_missed() == 0
+}

@@ -1,9 +1,17 @@
-// Proposes fillers for a gap. Nothing here is trusted, since a Plan checks every start.
+// Proposes fillers for a gap. Those aren't trusted, since a Plan checks every start. But nothing
+// could check a limit on all other sets, so that is proved.
 import ./ceiling
 import ./packing { Filler, Shape, Supply }
-import ./plan { Plan }
-import ./queue { Start }
+import ./placements {
+  Measure, Placement, Rival, are_among, cores_used, fit_in, is_ceiling, load, needs_as_many_rooms,
+  space, stays_under, total_by_machine,
+}
+import ./plan { Plan, idle_in }
+import ./promises { started_load }
+import ./queue { Amount, Start }
 import ./repacking
+
+part proofs/fillers
 
 pub data Proposal {
   fillers: List<Start>,
@@ -12,6 +20,8 @@ pub data Proposal {
 
 // `first_fit` is the old scheduler's fillers, which the search begins from.
 pub fn propose(gap: Plan, first_fit: [Start], max_steps: Int) -> Proposal {
+  claim result.fewest_idle >= 0 and gap.leaves_at_least(result.fewest_idle)
+
   candidates = candidates_for(gap)
   supplies = candidates.map(group => Supply { shape: group.shape, count: group.jobs.size })
 
@@ -26,6 +36,12 @@ pub fn propose(gap: Plan, first_fit: [Start], max_steps: Int) -> Proposal {
     outcome = packing.pack(gap.rooms, supplies, cores, edit steps)
     if outcome.fillers is some(better) { best = better }
     if outcome.is_finished { most_cores = outcome.cores }
+  }
+
+  prove every plan: Plan {
+    if plan.builds_on(gap) { idle_in(gap.rooms) - most_cores <= idle_in(plan.rooms) }
+  } by {
+    stays_above(gap, plan, candidates, supplies, most_cores)
   }
 
   Proposal { fillers: oldest_jobs(best, candidates), fewest_idle: gap.idle_cores() - most_cores }
@@ -44,8 +60,16 @@ fn shape_of(gap: Plan, job: Size) -> Shape {
 }
 
 fn candidates_for(gap: Plan) -> List<Candidates> {
+  claim offers_all(result, gap)
+
   var by_shape = Map<Shape, List<Size>>()
   for job in 0..gap.queue.waiting.size {
+    invariant every earlier in 0..job {
+      if gap.can_start(earlier) {
+        by_shape.get(shape_of(gap, earlier)) is some(jobs) and jobs.has(earlier)
+      }
+    }
+
     if gap.can_start(job) { by_shape.get_or_insert(shape_of(gap, job), []).push(job) }
   }
 

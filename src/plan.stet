@@ -196,6 +196,13 @@ pub spec fn Plan.builds_on(self, earlier: Plan) -> Bool {
     and @starts[..earlier.starts.size] == earlier.starts
 }
 
+// Whichever jobs are added to this plan, on whichever machines, this many cores stay idle.
+pub spec fn Plan.leaves_at_least(self, cores: Int) -> Bool {
+  every other: Plan {
+    if other.builds_on(self) { cores <= idle_in(other.rooms) }
+  }
+}
+
 // Returns false, and changes nothing, if the start would break a rule.
 pub fn Plan.admit(edit self, start: Start) -> Bool {
   claim @queue == old @queue and @reservation == old @reservation

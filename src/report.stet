@@ -58,8 +58,7 @@ fn start_rows(plan: Plan, starts: [Start]) -> List<List<Text>> {
 }
 
 fn verdict(comparison: Comparison) -> Text {
-  idle = comparison.chosen.idle_cores()
-  gained = comparison.first_fit.idle_cores() - idle
+  gained = comparison.first_fit.idle_cores() - comparison.chosen.idle_cores()
   outcome = if gained == 0 {
     "The old choice stands."
   } else {
@@ -67,7 +66,7 @@ fn verdict(comparison: Comparison) -> Text {
   }
 
   if comparison.is_best_possible() { return "{outcome} No choice could do better.\n" }
-  at_most = (idle - comparison.fewest_idle).with_noun("more core")
+  at_most = comparison.most_missed().with_noun("more core")
   "{outcome} The search reached its limit, and another choice might use up to {at_most}.\n"
 }
 
