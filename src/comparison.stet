@@ -20,6 +20,11 @@ pub type Comparison {
   // **Rule 3.** The new choice never leaves more cores idle.
   claim idle_in(@chosen.rooms) <= idle_in(@first_fit.rooms)
 
+  // When the report says that the old choice stands, every job keeps its place.
+  claim if idle_in(@chosen.rooms) == idle_in(@first_fit.rooms) {
+    @chosen.starts == @first_fit.starts
+  }
+
   // **Rule 5.** No job waits when there is still room to start it.
   claim every job in 0..@chosen.queue.waiting.size { not @chosen.can_start(job) }
 
@@ -79,10 +84,13 @@ fn compare_with(old_choice: OldChoice, queue: Queue, max_steps: Int) -> Comparis
 // Starts whatever still fits, which a search that was cut short may have missed.
 fn top_up(edit plan: Plan) {
   claim plan.builds_on(old plan) and idle_in(plan.rooms) <= idle_in(old plan.rooms)
+  claim if idle_in(plan.rooms) == idle_in(old plan.rooms) { plan.starts == old plan.starts }
   claim every job in 0..plan.queue.waiting.size { not plan.can_start(job) }
 
   for job in 0..plan.queue.waiting.size {
     invariant every earlier in 0..job { not plan.can_start(earlier) }
+    invariant idle_in(plan.rooms) < idle_in(old plan.rooms)
+      or (plan.rooms == old plan.rooms and plan.starts == old plan.starts)
 
     if not plan.can_start(job) { continue }
     waiting = plan.queue.waiting[job]
@@ -93,6 +101,7 @@ fn top_up(edit plan: Plan) {
     }
 
     proof less_is_idle(before.rooms, plan.rooms)
+    prove plan.rooms[machines[0]].now.cores < before.rooms[machines[0]].now.cores
     prove every earlier in 0..job { not plan.can_start(earlier) } by {
       other = plan.queue.waiting[earlier]
       fewer_fit(before.rooms, plan.rooms, other.need, plan.outlasts_gap(other))

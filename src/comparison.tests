@@ -1,7 +1,7 @@
 import random
 import ./model { Model }
 import ./old_scheduler { Front }
-import ./queue { Reservation, WaitingJob }
+import ./queue { Amount, Reservation, WaitingJob }
 import ./samples { gap_with, machine, random_queue, running, waiting }
 
 const plenty = 1_000_000
@@ -64,6 +64,55 @@ test "the new choice is the best of all, and keeps every rule, however soon the 
   }
 
   expect improved >= 100  // Otherwise these queues would be too easy to show anything.
+}
+
+test "no filler starts while an older job that's alike waits, however soon the search stops" {
+  var rivalries = 0
+  for seed in 0..300 {
+    queue = random_queue(u64(seed), max_jobs: 40)
+    for max_steps in [0, 1_000, 30_000] {
+      plan = compare(queue, max_steps).chosen
+      gap = plan.reservation?.at else continue
+      for start in plan.starts {
+        filler = queue.waiting[start.job]
+        for index, job in queue.waiting {
+          is_alike = (job.machine_count, job.need, job.time_limit > gap)
+            == (filler.machine_count, filler.need, filler.time_limit > gap)
+          if is_alike and plan.is_undecided(index) {
+            expect index > start.job
+            rivalries += 1
+          }
+        }
+      }
+    }
+  }
+
+  expect rivalries >= 100
+}
+
+// Claims say nothing of a call that panics, so this looks for an overflow.
+test "a queue in the largest units gets the same reservation and the same idle cores" (seed: u64) {
+  unit = 2_147_483_647 / 12
+  small = random_queue(seed)
+  var large = copy small
+  for edit each in large.machines { each.capacity = scaled(each.capacity, unit) }
+  for edit job in large.running {
+    job.need = scaled(job.need, unit)
+    job.minutes_left *= unit
+  }
+
+  for edit job in large.waiting {
+    job.need = scaled(job.need, unit)
+    job.time_limit *= unit
+  }
+
+  (expected, found) = (compare(small, plenty), compare(large, plenty))
+  expect (found.gap.reservation?.at else 0) == unit * (expected.gap.reservation?.at else 0)
+  expect found.is_best_possible() and found.fewest_idle == unit * expected.fewest_idle
+}
+
+fn scaled(amount: Amount, unit: Int) -> Amount {
+  Amount { cores: amount.cores * unit, memory: amount.memory * unit }
 }
 
 // Trying every set is too slow here, so the queue is built around a good one: most of its jobs were
