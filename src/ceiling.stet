@@ -2,11 +2,11 @@
 // limit is the best answer to an easier problem.
 import ./packing { Shape, Supply }
 import ./placements {
-  Placement, Rival, stays_under, Measure, cores_used, fit_in, fits_alone, is_ceiling, is_packing,
-  load, total_by_machine, uses_only_idle, worth_at_most,
+  Measure, Placement, Rival, cores_used, fit_in, fits_alone, is_ceiling, is_packing, load,
+  stays_under, total_by_machine, uses_only_idle, worth_at_most,
 }
 import ./plan { Room, idle_in }
-import ./queue { Need, leaner_than_one }
+import ./queue { Need }
 
 part proofs/ceiling
 
@@ -24,12 +24,12 @@ fn filled_separately(rooms: [Room], supplies: [Supply], max_steps: Int) -> Int {
     supplies.map(supply => Supply { ..supply, shape: Shape { ..supply.shape, machine_count: 1 } })
   var total = 0, steps_left = max_steps
   for at, room in rooms {
+    // No set uses more than `total` on the machines so far.
     invariant limits_first(rooms, supplies, at, total)
 
     allowed = steps_left / (rooms.size - at)
     if allowed <= pieces.size {
       proof idle_is_a_ceiling([room], pieces)
-      proof one_more_machine(rooms, supplies, pieces, at, total, room.now.cores)
       total += room.now.cores
       continue
     }
@@ -38,7 +38,6 @@ fn filled_separately(rooms: [Room], supplies: [Supply], max_steps: Int) -> Int {
     outcome = packing.pack([room], pieces, 0, edit steps)
     steps_left -= allowed - steps
     most = if outcome.is_finished { outcome.cores } else { room.now.cores }
-    proof idle_is_a_ceiling([room], pieces)
     proof one_more_machine(rooms, supplies, pieces, at, total, most)
     total += most
   }
@@ -56,8 +55,6 @@ fn filled_as_one(rooms: [Room], supplies: [Supply]) -> Int {
 
   var leanest_first = copy supplies
   leanest_first.sort_with((a, b) => a.shape.need.is_leaner_than(b.shape.need))
-  proof leanness_is_an_order(supplies)
-  prove is_leanest_first(leanest_first)
   proof idle_is_a_ceiling(rooms, supplies)
 
   idle = rooms.sum(room => room.now.cores)

@@ -1,6 +1,6 @@
 // Checks that the old scheduler was fair to the oldest job. A Plan only checks that things fit.
 import ./plan { Plan }
-import ./promises { Resource, load_only_falls, unused }
+import ./promises { Resource, unused }
 import ./queue { Queue }
 
 // `gap` has the reservation and the jobs that start in turn, and no fillers.
@@ -78,8 +78,5 @@ proof fn more_become_ready(gap: Plan, job: Size, earlier: Int, later: Int) {
       unused(gap.queue, gap.starts, none, machine, resource, earlier)
         <= unused(gap.queue, gap.starts, none, machine, resource, later)
     }
-  } by {
-    load_only_falls(gap.queue, gap.starts, machine, :cores, earlier, later)
-    load_only_falls(gap.queue, gap.starts, machine, :memory, earlier, later)
   }
 }

@@ -3,12 +3,12 @@
 // A piece is one job's share of one machine. The search adds pieces in order of shape and then of
 // machine, and backs out when what's left can't beat the best set so far.
 import ./placements {
-  Measure, Placement, Rival, are_among, come_from, is_ceiling, is_packing, cores_used, fit_in,
-  fits_alone, fits_when_moved, fits_without, moved, needs_as_many_rooms, without_machine, load,
-  space, taken, taken_in_all, total, total_by_machine, uses_only_idle,
+  Measure, Placement, Rival, come_from, cores_used, fit_in, fits_alone, fits_when_moved,
+  fits_without, is_ceiling, is_packing, load, moved, needs_as_many_rooms, total, total_by_machine,
+  uses_only_idle, without_machine,
 }
 import ./plan { Room, idle_in }
-import ./queue { Amount, Need, Positive, leaner_than_one }
+import ./queue { Amount, Need, Positive }
 
 part proofs/branching, proofs/pruning, proofs/setup, proofs/walking
 
@@ -165,10 +165,9 @@ fn Search.run(edit self) -> Bool {
   claim old @best_cores <= @best_cores <= max(old @best_cores, old @root.idle)
 
   var from = Piece { kind: 0, room: 0 }, tried: Room? = none
-  proof enter(@root, @bar())
   while @steps > 0 {
+    // No set that comes before the stack and `from`, in the search's order, beats the best so far.
     invariant @root == old @root and @is_on_path() and may_resume(@node(), from, tried, @bar())
-    invariant old @best_cores <= @best_cores <= max(old @best_cores, @root.idle)
 
     if @next_piece(from, tried) is some(piece) {
       from = @place(piece)
@@ -196,8 +195,6 @@ fn Search.next_piece(edit self, from: Piece, tried: Room?) -> Piece? {
 
   proof path_is_in_step(@root, @pieces, @bar())
   for at in from.kind..@kinds.size {
-    invariant is_tried(@node(), at, if at == from.kind { from.room } else { 0 }, @bar())
-
     @steps -= @rooms.size
     if @cores + @most_to_gain(at) <= @best_cores {
       proof back_out(@node(), @rests, at, if at == from.kind { from.room } else { 0 }, @bar())

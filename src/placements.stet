@@ -94,7 +94,6 @@ pub proof fn counted_once(machines: [Int], count: Int) {
   if machines.last() is some(last) {
     others = machines[..machines.size - 1]
     counted_once(others, count)
-    prove every at in 0..count { machines.has(at) == (others.has(at) or at == last) }
     count_differs_at(range_list(0, count), last, at => machines.has(at), at => others.has(at))
   }
 }
@@ -119,12 +118,6 @@ pub proof fn total_by_machine(jobs: [Placement], count: Int, measure: Measure) {
 pub proof fn fits_alone(rooms: [Room], jobs: [Placement], job: Placement, machine: Int) {
   require fit_in(rooms, jobs), jobs.has(job), job.machines.has(machine)
   claim 0 <= machine < rooms.size and rooms[machine].fits(job.shape.need, job.shape.outlasts_gap)
-
-  prove every measure: Measure { taken(job.shape, measure) <= load(jobs, machine, measure) }
-  prove taken(job.shape, :cores) <= space(rooms[machine], :cores)
-  prove taken(job.shape, :memory) <= space(rooms[machine], :memory)
-  prove taken(job.shape, :cores_later) <= space(rooms[machine], :cores_later)
-  prove taken(job.shape, :memory_later) <= space(rooms[machine], :memory_later)
 }
 
 pub proof fn uses_only_idle(rooms: [Room], jobs: [Placement]) {
@@ -132,7 +125,6 @@ pub proof fn uses_only_idle(rooms: [Room], jobs: [Placement]) {
   claim cores_used(jobs) <= idle_in(rooms)
 
   total_by_machine(jobs, rooms.size, :cores)
-  prove every at in 0..rooms.size { load(jobs, at, :cores) <= rooms[at].now.cores }
 }
 
 // If each job from a supply is worth the same, no set is worth more than all that have some worth.
@@ -143,7 +135,6 @@ pub proof fn worth_at_most(supplies: [Supply], jobs: [Placement], worth: fn(Shap
 
   if jobs.last() is some(last) {
     supply = supplies[last.supply]
-    prove supply.count >= 1
     fewer = supplies.with_item_at(last.supply, Supply { ..supply, count: supply.count - 1 })
     worth_at_most(fewer, jobs[..jobs.size - 1], worth)
   }
@@ -164,9 +155,6 @@ pub proof fn needs_as_many_rooms(rooms: [Room], jobs: [Placement], job: Placemen
   } by {
     fits_alone(rooms, jobs, job, at)
   }
-
-  prove range_list(from, rooms.size).count(at => job.machines.has(at))
-    <= rooms[from..].count(room => room.fits(job.shape.need, job.shape.outlasts_gap))
 }
 
 pub spec fn without_machine(job: Placement, machine: Int) -> Placement {
@@ -194,18 +182,7 @@ pub proof fn fits_without(rooms: [Room], jobs: [Placement], at: Int, machine: In
     jobs.with_item_at(at, rest),
   )
 
-  prove are_among(jobs[at].machines, rooms.size)
   prove are_among(rest.machines, rooms.size)
-  prove every other in 0..rooms.size {
-    rest.machines.has(other) == (other != machine and jobs[at].machines.has(other))
-  }
-
-  prove every other in 0..rooms.size {
-    every measure: Measure {
-      load(jobs.with_item_at(at, rest), other, measure)
-        == load(jobs, other, measure) - if other == machine { taken(shape, measure) } else { 0 }
-    }
-  }
 }
 
 // The same job, with each machine's position looked up in `to`.
@@ -233,22 +210,6 @@ pub proof fn fits_when_moved(
   prove every job in jobs {
     every machine in job.machines {
       0 <= machine < to.size and 0 <= to[machine] < after.size and back[to[machine]] == machine
-    }
-  } by {
-    fits_alone(before, jobs, job, machine)
-  }
-
-  prove every job in jobs { are_among(moved(job, to).machines, after.size) } by {
-    prove are_among(job.machines, before.size)
-  }
-
-  prove every at in 0..after.size {
-    every measure: Measure {
-      load(jobs.map(job => moved(job, to)), at, measure) <= load(jobs, back[at], measure)
-    }
-  } by {
-    prove every job in jobs {
-      if moved(job, to).machines.has(at) { job.machines.has(back[at]) }
     }
   }
 }

@@ -41,10 +41,6 @@ pub fn Amount.is_leaner_than(self, other: Amount) -> Bool {
   @memory * other.cores < other.memory * @cores
 }
 
-pub proof fn leaner_than_one(a: Need, b: Need, c: Need) {
-  claim if a.is_leaner_than(c) { a.is_leaner_than(b) or b.is_leaner_than(c) }
-}
-
 // A waiting job that starts now. `job` is its position in the queue's list of waiting jobs.
 pub data Start { job: Size, machines: List<Size> }
 

@@ -146,39 +146,12 @@ proof fn child_is_valid(node: Node, piece: Piece) {
   claim is_valid(child(node, piece))
 }
 
-proof fn tried_ending(node: Node, kind: Int, room: Int, bar: Int, ending: Ending) {
-  require none_beats(node, kind, room, bar), is_ending(node, ending)
-  claim if begins_before(node, ending, kind, room) { is_under(node, ending, bar) }
-}
-
-proof fn settled_ending(node: Node, bar: Int, ending: Ending) {
-  require is_settled(node, bar), is_ending(node, ending)
-  claim is_under(node, ending, bar)
-}
-
-proof fn raise_bar(node: Node, kind: Int, room: Int, bar: Int, higher: Int) {
-  require is_tried(node, kind, room, bar), bar <= higher
-  claim is_tried(node, kind, room, higher)
-
-  prove every ending: Ending {
-    if is_ending(node, ending) and begins_before(node, ending, kind, room) {
-      is_under(node, ending, higher)
-    }
-  } by {
-    tried_ending(node, kind, room, bar, ending)
-  }
-}
-
 // The search starts on a node at the first position that an ending can have.
 proof fn enter(node: Node, bar: Int) {
   require is_valid(node), node.owed > 0 or node.cores <= bar
 
   spec room = if node.owed > 0 { node.next } else { node.first.room }
   claim is_tried(node, node.first.kind, room, bar)
-
-  prove every ending: Ending {
-    if is_ending(node, ending) { not begins_before(node, ending, node.first.kind, room) }
-  }
 }
 
 // Returns which job of the ending has exactly this piece, and could lead with it.
@@ -213,19 +186,12 @@ proof fn ending_of_child(node: Node, piece: Piece, bar: Int, ending: Ending) {
   prove may_follow(node, job, node.owed > 0)
   child_is_valid(node, piece)
   fits_without(node.rooms, ending.jobs, at, piece.room)
-  prove fit_in(below.rooms, shorter.jobs)
-  prove every machine in rest.machines { machine > piece.room }
   prove may_follow(below, rest, below.owed > 0)
-  prove every other, each in ending.jobs { other == at or may_follow(below, each, false) } by {
-    prove may_follow(node, each, false)
-  }
+  prove every other, each in ending.jobs { other == at or may_follow(below, each, false) }
 
   prove every kind in 0..node.kinds.size {
     pieces_of(shorter.jobs, kind) == pieces_of(ending.jobs, kind) - Int(kind == piece.kind)
   }
-
-  prove is_ending(below, shorter)
-  settled_ending(below, bar, shorter)
 }
 
 proof fn skip_settled(node: Node, piece: Piece, bar: Int) {
@@ -238,7 +204,6 @@ proof fn skip_settled(node: Node, piece: Piece, bar: Int) {
       is_under(node, ending, bar)
     }
   } by {
-    tried_ending(node, piece.kind, piece.room, bar, ending)
     if not begins_before(node, ending, piece.kind, piece.room) {
       ending_of_child(node, piece, bar, ending)
     }
@@ -254,7 +219,6 @@ proof fn skip_full(node: Node, kind: Int, room: Int, bar: Int) {
       is_under(node, ending, bar)
     }
   } by {
-    tried_ending(node, kind, room, bar, ending)
     if not begins_before(node, ending, kind, room) {
       fits_alone(node.rooms, ending.jobs, ending.jobs[job_with(node, ending, kind, room)], room)
     }
@@ -274,21 +238,12 @@ proof fn ending_with_twin(node: Node, kind: Int, twin: Int, room: Int, bar: Int,
   prove every at, job in ending.jobs {
     may_follow(node, moved(job, trade), node.owed > 0 and at == ending.current)
   } by {
-    prove may_follow(node, job, node.owed > 0 and at == ending.current)
-    prove are_among(job.machines, node.rooms.size)
     prove not job.machines.has(room)
       or not is_before(job.supply, twin, node.first.kind, node.first.room)
   }
 
-  prove every each in 0..node.kinds.size {
-    pieces_of(traded.jobs, each) == pieces_of(ending.jobs, each)
-  }
-
   prove is_ending(node, traded)
-  at = job_with(node, ending, kind, room)
-  prove traded.jobs[at].machines.has(twin)
   prove begins_before(node, traded, kind, room)
-  tried_ending(node, kind, room, bar, traded)
 }
 
 proof fn skip_twin(node: Node, kind: Int, twin: Int, room: Int, bar: Int) {
@@ -301,7 +256,6 @@ proof fn skip_twin(node: Node, kind: Int, twin: Int, room: Int, bar: Int) {
       is_under(node, ending, bar)
     }
   } by {
-    tried_ending(node, kind, room, bar, ending)
     if not begins_before(node, ending, kind, room) {
       ending_with_twin(node, kind, twin, room, bar, ending)
     }
@@ -329,8 +283,6 @@ proof fn hopeless_ending(node: Node, kind: Int, room: Int, ending: Ending) {
   prove every at, job in ending.jobs {
     if may_lead(node, ending, at) and job.supply == kind { job.machines.size == 0 }
   } by {
-    prove may_follow(node, job, node.owed > 0 and at == ending.current)
-    prove job.machines.size <= pieces_of(ending.jobs, kind)
     needs_as_many_rooms(node.rooms, ending.jobs, job, room)
   }
 }
@@ -344,28 +296,11 @@ proof fn skip_kind(node: Node, kind: Int, room: Int, bar: Int) {
       is_under(node, ending, bar)
     }
   } by {
-    tried_ending(node, kind, room, bar, ending)
     if not begins_before(node, ending, kind, room) { hopeless_ending(node, kind, room, ending) }
     if node.owed > 0 {
       job = ending.jobs[ending.current]
       prove may_follow(node, job, true)
-      prove is_before(job.supply, job.machines[0], kind + 1, 0)
     }
-  }
-}
-
-proof fn untried_is_later(node: Node, kind: Int, room: Int, ending: Ending) {
-  require is_ending(node, ending),
-    is_open(node, kind, room),
-    not begins_before(node, ending, kind, room)
-  claim are_offered(node.kinds, kind, ending.jobs)
-
-  prove every at, job in ending.jobs {
-    job.machines.size == 0
-      or (0 <= kind <= job.supply < node.kinds.size and job.shape == node.kinds[job.supply].shape)
-  } by {
-    prove may_follow(node, job, node.owed > 0 and at == ending.current)
-    prove not is_before(job.supply, job.machines[0], node.first.kind, node.first.room)
   }
 }
 
@@ -379,13 +314,9 @@ proof fn back_out(node: Node, rests: [Rest], kind: Int, room: Int, bar: Int) {
   prove every ending: Ending {
     if is_ending(node, ending) { is_under(node, ending, bar) }
   } by {
-    tried_ending(node, kind, room, bar, ending)
     if not begins_before(node, ending, kind, room) {
-      untried_is_later(node, kind, room, ending)
       if kind < rests.size {
         gains_no_more(rests[kind], node.kinds, kind, node.idle, node.rooms, ending.jobs)
-      } else {
-        no_more_than_offered(node.kinds, kind, ending.jobs)
       }
     }
   }

@@ -25,22 +25,6 @@ spec fn is_leanest_first(supplies: [Supply]) -> Bool {
   }
 }
 
-proof fn leanness_is_an_order(supplies: [Supply]) {
-  claim is_strict_weak_order(supplies, (a, b) => a.shape.need.is_leaner_than(b.shape.need))
-
-  prove every a in supplies {
-    every b in supplies {
-      every c in supplies {
-        if a.shape.need.is_leaner_than(c.shape.need) {
-          a.shape.need.is_leaner_than(b.shape.need) or b.shape.need.is_leaner_than(c.shape.need)
-        }
-      }
-    }
-  } by {
-    leaner_than_one(a.shape.need, b.shape.need, c.shape.need)
-  }
-}
-
 proof fn idle_is_a_ceiling(rooms: [Room], supplies: [Supply]) {
   claim is_ceiling(rooms, supplies, idle_in(rooms))
 
@@ -133,7 +117,6 @@ proof fn supply_is_a_ceiling(rooms: [Room], supplies: [Supply], sorted: [Supply]
     if is_packing(rooms, supplies, rival.jobs) { cores_used(rival.jobs) <= all_cores(sorted) }
   } by {
     worth_at_most(supplies, rival.jobs, shape => cores_of(shape))
-    prove cores_used(rival.jobs) == rival.jobs.sum(job => cores_of(job.shape))
   }
 }
 
@@ -203,15 +186,11 @@ proof fn memory_is_a_ceiling(rooms: [Room], supplies: [Supply], sorted: [Supply]
 
   surplus_of_leaner(sorted[..at], marginal)
   prove every supply in sorted[at..] { surplus(supply.shape, marginal) <= 0 }
-  prove all_surplus(sorted[at..], marginal) == 0
-  prove all_surplus(supplies, marginal) == all_surplus(sorted, marginal)
   prove all_surplus(sorted, marginal) == all_surplus(sorted[..at], marginal)
   prove every rival: Rival {
     if is_packing(rooms, supplies, rival.jobs) { cores_used(rival.jobs) <= most }
   } by {
     surplus_at_most(supplies, rival.jobs, marginal)
     uses_only_usable_memory(rooms, rival.jobs)
-    prove marginal.memory * (cores_used(rival.jobs) - all_cores(sorted[..at]))
-      <= left * marginal.cores
   }
 }

@@ -14,19 +14,18 @@ spec fn offers_all(candidates: [Candidates], gap: Plan) -> Bool {
 }
 
 spec fn placement_of(start: Start, gap: Plan, candidates: [Candidates]) -> Placement {
-  if start.job >= gap.queue.waiting.size {
-    return Placement {
-      supply: -1,
-      shape: Shape { machine_count: 1, need: Amount { cores: 1, memory: 0 }, outlasts_gap: false },
-      machines: [],
-    }
-  }
-
+  if start.job >= gap.queue.waiting.size { return nowhere() }
   Placement {
     supply: candidates.find_where(group => offers(group, gap, start.job)) else -1,
     shape: shape_of(gap, start.job),
     machines: start.machines.map(machine => Int(machine)),
   }
+}
+
+// Stands for a job that doesn't exist, which no plan has.
+spec fn nowhere() -> Placement {
+  shape = Shape { machine_count: 1, need: Amount { cores: 1, memory: 0 }, outlasts_gap: false }
+  Placement { supply: -1, shape, machines: [] }
 }
 
 spec fn added_to(gap: Plan, plan: Plan) -> [Start] {
@@ -83,10 +82,8 @@ proof fn additions_are_offered(gap: Plan, plan: Plan, candidates: [Candidates]) 
 
   jobs = placements_of(plan, gap, candidates)
   additions_fit(gap, plan, candidates)
-  prove plan.starts == gap.starts + added_to(gap, plan)
   prove every at, start in added_to(gap, plan) { gap.can_start(start.job) } by {
     prove added_to(gap, plan).count(other => other.job == start.job) >= 1
-    prove gap.is_undecided(start.job)
     needs_as_many_rooms(gap.rooms, jobs, jobs[at], 0)
   }
 }

@@ -40,16 +40,6 @@ proof fn summary_grows(after: Rest, rest: Rest, kinds: [Kind], idle: Int) {
   require rest.leanest == if need.is_leaner_than(after.leanest) { need } else { after.leanest }
 
   claim is_summary(rest, kinds, idle)
-
-  unfold is_summary(after, kinds[1..], idle)
-  prove every kind in kinds[1..] { allows(rest, kind.shape.need) } by {
-    leaner_than_one(kind.shape.need, after.leanest, need)
-  }
-
-  prove offered(kinds, false) == cores + offered(kinds[1..], false)
-  prove offered(kinds, true)
-    == kinds[0].available * counted_cores(kinds[0].shape, true) + offered(kinds[1..], true)
-  unfold is_summary(rest, kinds, idle)
 }
 
 spec fn gain_limit(rest: Rest, rooms: [Room]) -> Int {
@@ -87,8 +77,6 @@ proof fn no_more_than_offered(kinds: [Kind], first: Int, jobs: [Placement]) {
       no_more_than_offered(fewer, first, others)
       prove fewer[first..] == kinds[first..].with_item_at(last.supply - first, less)
     }
-  } else {
-    prove kinds[first..].all(kind => kind.available >= 0)
   }
 }
 
@@ -115,13 +103,6 @@ proof fn load_is_allowed(
   }
 }
 
-proof fn load_is_usable(rest: Rest, amount: Amount, cores: Int, memory: Int) {
-  require 0 <= cores <= amount.cores, 0 <= memory <= amount.memory
-  require cores == 0 or (cores >= rest.smallest.cores and memory >= rest.smallest.memory)
-  require cores * rest.leanest.memory <= memory * rest.leanest.cores
-  claim cores <= rest.usable_cores(amount)
-}
-
 proof fn room_is_usable(rest: Rest, rooms: [Room], jobs: [Placement], at: Int) {
   require fit_in(rooms, jobs), 0 <= at < rooms.size
   require jobs.all(job => job.machines.size == 0 or allows(rest, job.shape.need))
@@ -130,8 +111,6 @@ proof fn room_is_usable(rest: Rest, rooms: [Room], jobs: [Placement], at: Int) {
 
   load_is_allowed(rest, jobs, at, :cores, :memory)
   load_is_allowed(rest, jobs, at, :cores_later, :memory_later)
-  load_is_usable(rest, rooms[at].now, load(jobs, at, :cores), load(jobs, at, :memory))
-  load_is_usable(rest, rooms[at].later, load(jobs, at, :cores_later), load(jobs, at, :memory_later))
 }
 
 proof fn gains_no_more(

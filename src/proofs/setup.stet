@@ -49,8 +49,6 @@ proof fn enough_are_available(rooms: [Room], supplies: [Supply], jobs: [Placemen
 
   jobs_of_one_supply(supplies, jobs, kind.supply)
   uses_only_idle(rooms, jobs)
-  prove jobs.count(job => job.supply == kind.supply)
-    <= idle_in(rooms) / (kind.shape.machine_count * kind.shape.need.cores)
 }
 
 spec fn by_kind(job: Placement, kinds: [Kind]) -> Placement {
@@ -72,18 +70,15 @@ proof fn ends_the_root(
   ending = Ending { jobs: jobs.map(job => by_kind(job, kinds)), current: 0 }
   prove every job in jobs { kinds.any(kind => kind.supply == job.supply) } by {
     needs_as_many_rooms(rooms, jobs, job, 0)
-    prove jobs.count(other => other.supply == job.supply) > 0
   }
 
   prove every job in jobs { may_follow(root, by_kind(job, kinds), false) }
   prove every at, kind in kinds { pieces_of(ending.jobs, at) <= kind.available } by {
     enough_are_available(rooms, supplies, jobs, kind)
-    prove pieces_of(ending.jobs, at) <= pieces_of(jobs, kind.supply)
   }
 
   prove fit_in(rooms, ending.jobs)
   prove cores_used(ending.jobs) == cores_used(jobs)
-  settled_ending(root, bar, ending)
 }
 
 proof fn nothing_is_left_out(

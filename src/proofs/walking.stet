@@ -81,19 +81,11 @@ spec fn is_in_step(node: Node, pieces: [Piece]) -> Bool {
     and (pieces.size > 0 or node.owed == 0)
 }
 
-proof fn remainder_grows(count: Int, width: Int) {
-  require count >= 0, width >= 1
-  claim (count + 1) % width == if count % width + 1 == width { 0 } else { count % width + 1 }
-}
-
 proof fn child_is_in_step(node: Node, pieces: [Piece], piece: Piece) {
   require is_in_step(node, pieces),
     is_open(node, piece.kind, piece.room),
     has_room(node, piece.kind, piece.room)
   claim is_in_step(child(node, piece), pieces + [piece])
-
-  child_is_valid(node, piece)
-  remainder_grows(node.placed[piece.kind], node.kinds[piece.kind].shape.machine_count)
 }
 
 proof fn path_is_in_step(root: Node, pieces: [Piece], bar: Int) {
@@ -104,7 +96,6 @@ proof fn path_is_in_step(root: Node, pieces: [Piece], bar: Int) {
     earlier = pieces[..pieces.size - 1]
     path_is_in_step(root, earlier, bar)
     child_is_in_step(node_at(root, earlier), earlier, last)
-    prove earlier + [last] == pieces
   }
 }
 
@@ -115,7 +106,6 @@ proof fn raise_path(root: Node, pieces: [Piece], bar: Int, higher: Int) {
   if pieces.last() is some(last) {
     earlier = pieces[..pieces.size - 1]
     raise_path(root, earlier, bar, higher)
-    raise_bar(node_at(root, earlier), last.kind, last.room, bar, higher)
   }
 }
 
@@ -133,7 +123,6 @@ proof fn go_down(root: Node, pieces: [Piece], piece: Piece, bar: Int) {
     higher,
   )
 
-  prove (pieces + [piece])[..pieces.size] == pieces
   path_is_in_step(root, pieces + [piece], bar)
   raise_path(root, pieces + [piece], bar, higher)
   enter(below, higher)
@@ -150,7 +139,6 @@ proof fn skip_rooms(node: Node, from: Piece, to: Int, tried: Room?, bar: Int) {
   if to > from.room {
     skip_rooms(node, from, to - 1, tried, bar)
     if has_room(node, from.kind, to - 1) {
-      prove node.rooms[from.room..to][to - 1 - from.room] == tried
       skip_twin(node, from.kind, from.room - 1, to - 1, bar)
     } else {
       skip_full(node, from.kind, to - 1, bar)
