@@ -1,7 +1,7 @@
 # Notes
 
 ## Open questions
-- **Where is the old C scheduler?** SPEC.md says to keep its reservation code, but none was given. So legacy/ has a stand-in, written from the spec's description. The real one can take its place behind src/old_scheduler.c.
+- **Where is the old C scheduler?** SPEC.md says to keep its reservation code, but none was given. So legacy/ has a stand-in, written from the spec's description. The real one can take its place behind src/old_scheduler.c. If it orders jobs by anything but age, or pads its reserved starts, rule 7 will refuse its answers.
 - **What if the oldest job can start at once?** The spec only has it waiting. Here jobs start in turn while they fit, and the first that doesn't gets the reservation. Otherwise fillers could push back a large job that is second in line.
 - **What is the best set?** Here it's the one that leaves the fewest cores idle right now. Memory and time limits decide which sets are allowed. How long a filler keeps its cores busy doesn't count, and nor does how long it has waited. So a job may be passed over many times, until it's the oldest and gets the reservation.
 - **Is a set that's nearly the best good enough?** On a large or awkward queue, no search can promise the best in useful time. The report then says so, and by how much it could be off.
@@ -13,7 +13,7 @@
 3. On the same queue, the new choice never leaves more cores idle than the old one.
 4. A job starts at most once, and gets all the machines, cores and memory that it asked for.
 5. No job waits when there is still room to start it, and the reason given for each wait is true.
-6. A choice is only called the best possible if no other leaves fewer cores idle.
+6. A choice is only called the best possible if no other leaves fewer cores idle. Otherwise, no other uses more cores than the report allows for.
 7. The oldest job that has to wait gets the reservation, for the earliest minute at which enough machines have room. Only older jobs start in turn.
 
 ## Other rules

@@ -46,28 +46,40 @@ Name as many queues as you like. It exits with 1 if any couldn't be reported on,
 A job's cores and memory are for each of its machines, and a waiting job's `machines` is 1 if it's left out. `minutes_left` is what remains of the time limit, rounded up. Names are single words.
 
 ## How good the choice is
-The best set is the one that leaves the fewest cores idle. Finding it is a knapsack problem, so the search has a limit, which `--effort N` sets (200 by default). The report says either that no choice could do better, or how many more cores one might use at most. With 8 machines it's usually the former. A generated queue of 2,000 machines and 20,000 jobs takes about 3 seconds, and goes from 8,840 idle cores to 595. One of 10,000 machines and 100,000 jobs takes about 23 seconds and 80 MB.
+The best set is the one that leaves the fewest cores idle. Finding it is a knapsack problem, so the search has a limit, which `--effort N` sets (200 by default). The report says either that no choice could do better, or how many more cores one might use at most. With 8 machines it's usually the former. A generated queue of 2,000 machines and 20,000 jobs takes 2 or 3 seconds, and goes from 8,641 idle cores to 692. One of 10,000 machines and 100,000 jobs takes 13 to 23 seconds and about 85 MB.
 
 ## How sure it is
 **Proved,** of any two choices that reach the report, whatever the C code or the search proposed:
 - No filler pushes back the reserved start, provided that jobs keep to their time limits.
 - No machine is promised more cores or memory than it has, at any minute.
 - The new choice keeps the old reservation, and never leaves more cores idle than the old choice.
+- If the two leave as many cores idle, they start the same jobs on the same machines.
 - A job starts at most once, on as many different machines as it asked for.
-- No more jobs fit beside the new choice. Each job that's left gets a reason, and that reason is true.
+- Every job ahead of the reserved one starts, unless it could never run, and none behind it starts in turn. If nothing is reserved, every job that could ever run starts.
+- At no minute before the reserved start do enough machines have room for that job, if the running jobs and those that start in turn use their whole time limits.
+- No more jobs fit beside the new choice. Each job that's left gets a reason, and that reason is true. Other fillers are blamed exactly when the job would have fitted the gap alone, and one of them is then on a machine that had room for it.
+- A choice is only called the best possible if no other leaves fewer cores idle. When the search reaches its limit, no other choice uses more cores than "up to N more" allows, and N is at most what's idle. This holds for any queue and any effort.
 
-**Checked on every run.** Nothing is proved of the C code or of the search themselves. Each start that they propose is checked, and that check is what's proved. If one is refused, the queue gets an error in place of a report (a panic, if it was the search's). The C code runs in a sandbox.
+**Where the proofs stop.**
+- They begin with the queue as it was read, with its oldest job first, and end with the values that the report puts into words.
+- "No other choice" means no other set of fillers. The reservation, and the jobs that start in turn, stay on the machines that the old scheduler gave them.
+- They don't say that a report is always produced. A panic or an error would break none of them.
+
+**Checked on every run.** Nothing is proved of the C code, or of the starts that the search proposes. Each start is checked for fitting, and the C code's answer for fairness to the oldest job. Those checks are what's proved. If one fails, the queue gets an error in place of a report (a panic, if it was the search's). The C code runs in a sandbox.
 
 **Only tested:**
-- That the C code reserves the earliest start for the right job, and fills first-fit. It's compared with a minute-by-minute model.
-- "No choice could do better" and "up to N more cores". They're compared with trying every set, on thousands of small queues.
-- Reading a queue and wording the report. One test checks the rules against the printed text for a large queue.
+- That the C code's answers pass those checks, and that its fillers are the first that fit. It's compared with a minute-by-minute model.
+- That the search does find the best set, and says so, when it has enough steps. That's compared with trying every set, on thousands of queues of up to 4 machines. On larger ones, N may be well above what could really be gained.
+- That of jobs that are alike, the oldest start first, and that the largest numbers don't overflow.
+- Reading a queue, putting its jobs in order of age, and wording the report. test/large.py checks each line of the printed text against the saved queue, for one large queue and 60 small ones.
 
 ## Where things are
 | | |
 |-|-|
 | legacy/, src/old_scheduler | The old scheduler in C, and the calls to it. It's a stand-in: see NOTES.md. |
 | src/promises, plan | What a schedule promises, and the type that can't break the rules |
+| src/fairness | The check that the old scheduler was fair to the oldest job |
 | src/fillers, packing, repacking, ceiling | The search |
+| src/placements, src/proofs/ | Why no set beats the search's limit. Repacking has no proofs, so it can be tuned freely. |
 | src/comparison, reasons | Both choices, and why a job waits |
 | src/queue_file, report, main | Input and output |
