@@ -224,3 +224,18 @@ test "a cluster too large for one search is still filled" {
   expect comparison.first_fit.idle_cores() == 378
   expect comparison.chosen.idle_cores() == 0 and comparison.is_best_possible()
 }
+
+// No two machines have the same memory free, so no two ways of placing a job are alike.
+test "two jobs that fill 40 machines replace one that takes 21" {
+  var queue = Queue { machines: [], running: [], waiting: [waiting("large", 64, 0, 600, 40)] }
+  for at in 0..40 {
+    queue.machines.push(machine("n{at}", 64, 262_144))
+    queue.running.push(running([at], 32, 1_000 + at, 600))
+  }
+
+  for width in [21, 20, 20] { queue.waiting.push(waiting("job", 32, 1_000, 60, width)) }
+
+  comparison = compare(queue, plenty)
+  expect comparison.first_fit.idle_cores() == 608
+  expect comparison.chosen.idle_cores() == 0 and comparison.is_best_possible()
+}
