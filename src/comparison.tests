@@ -115,6 +115,45 @@ fn scaled(amount: Amount, unit: Int) -> Amount {
   Amount { cores: amount.cores * unit, memory: amount.memory * unit }
 }
 
+// Turns each machine into several, and each job into one that's as many times wider. The copies
+// differ in memory, as real machines do, but never by enough to fit another job.
+fn widened(queue: Queue, times: Int) -> Queue {
+  var wide = copy queue
+  wide.machines = List.filled_by(queue.machines.size * times, at => {
+    capacity = queue.machines[at / times].capacity
+    machine("n{at}", capacity.cores, capacity.memory * times + at % times)
+  })
+
+  for edit job in wide.running {
+    job.machines = job.machines.flat_map(at => List.filled_by(times, nth => Size(at * times + nth)))
+    job.need.memory *= times
+  }
+
+  for edit job in wide.waiting {
+    job.machine_count *= times
+    job.need.memory *= times
+  }
+
+  wide
+}
+
+// Whatever set is best for the small queue also fits the wide one, side by side with its copies.
+test "a choice among a few jobs is no worse when the jobs and the cluster are wider" {
+  var improved = 0
+  for seed in 0..4_000 {
+    small = random_queue(u64(seed))
+    narrow = compare(small, 0)
+    fewest_idle = model_of(narrow.gap).fewest_idle(left_waiting(narrow.gap))
+    if fewest_idle == narrow.first_fit.idle_cores() { continue }
+
+    times = [2, 3, 5, 12, 40][seed % 5]
+    expect compare(widened(small, times), plenty).chosen.idle_cores() <= times * fewest_idle
+    improved += 1
+  }
+
+  expect improved >= 200  // Otherwise these queues would be too easy to show anything.
+}
+
 // Trying every set is too slow here, so the queue is built around a good one: most of its jobs were
 // placed at random before they were added.
 fn queue_with_hidden_set(seed: u64, machine_count: Size) -> (Queue, List<Start>) {
