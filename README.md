@@ -69,7 +69,7 @@ The best set is the one that leaves the fewest cores idle. Finding it is a knaps
 
 **Only tested:**
 - That the C code's answers pass those checks, and that its fillers are the first that fit. It's compared with a minute-by-minute model.
-- That the search does find the best set, and says so, when it has enough steps. That's compared with trying every set, on thousands of queues of up to 4 machines. On larger ones, N may be well above what could really be gained.
+- That the search does find the best set, and says so, when it has enough steps. That's compared with trying every set, on thousands of queues of up to 4 machines. Copies of those queues that are up to 40 times as wide have to do as well. On larger ones, N may be well above what could really be gained.
 - That of jobs that are alike, the oldest start first, and that the largest numbers don't overflow.
 - Reading a queue, putting its jobs in order of age, and wording the report. test/large.py checks each line of the printed text against the saved queue, for one large queue and 60 small ones.
 
@@ -79,7 +79,7 @@ The best set is the one that leaves the fewest cores idle. Finding it is a knaps
 | legacy/, src/old_scheduler | The old scheduler in C, and the calls to it. It's a stand-in: see NOTES.md. |
 | src/promises, plan | What a schedule promises, and the type that can't break the rules |
 | src/fairness | The check that the old scheduler was fair to the oldest job |
-| src/fillers, packing, repacking, ceiling | The search |
-| src/placements, src/proofs/ | Why no set beats the search's limit. Repacking has no proofs, so it can be tuned freely. |
+| src/fillers, packing, repacking, swapping, ceiling | The search |
+| src/placements, src/proofs/ | Why no set beats the search's limit. Repacking and swapping have no proofs, so they can be tuned freely. |
 | src/comparison, reasons | Both choices, and why a job waits |
 | src/queue_file, report, main | Input and output |

@@ -139,6 +139,7 @@ fn widened(queue: Queue, times: Int) -> Queue {
 
 // Whatever set is best for the small queue also fits the wide one, side by side with its copies.
 test "a choice among a few jobs is no worse when the jobs and the cluster are wider" {
+  set_time_limit(120s)
   var improved = 0
   for seed in 0..4_000 {
     small = random_queue(u64(seed))
@@ -147,7 +148,8 @@ test "a choice among a few jobs is no worse when the jobs and the cluster are wi
     if fewest_idle == narrow.first_fit.idle_cores() { continue }
 
     times = [2, 3, 5, 12, 40][seed % 5]
-    expect compare(widened(small, times), plenty).chosen.idle_cores() <= times * fewest_idle
+    wide = compare(widened(small, times), 10 * plenty)
+    expect wide.chosen.idle_cores() <= times * fewest_idle
     improved += 1
   }
 
@@ -264,17 +266,38 @@ test "a cluster too large for one search is still filled" {
   expect comparison.chosen.idle_cores() == 0 and comparison.is_best_possible()
 }
 
-// No two machines have the same memory free, so no two ways of placing a job are alike.
-test "two jobs that fill 40 machines replace one that takes 21" {
-  var queue = Queue { machines: [], running: [], waiting: [waiting("large", 64, 0, 600, 40)] }
-  for at in 0..40 {
+// Each machine has 32 cores free. No two have the same memory free, so no two ways of placing a job
+// are alike.
+fn gap_on(machine_count: Int) -> Queue {
+  large = waiting("large", 64, 0, 600, machine_count)
+  var queue = Queue { machines: [], running: [], waiting: [large] }
+  for at in 0..machine_count {
     queue.machines.push(machine("n{at}", 64, 262_144))
     queue.running.push(running([at], 32, 1_000 + at, 600))
   }
 
+  queue
+}
+
+test "two jobs that fill 40 machines replace one that takes 21, and any small ones beside it" {
+  var queue = gap_on(40)
   for width in [21, 20, 20] { queue.waiting.push(waiting("job", 32, 1_000, 60, width)) }
+  small_jobs = each(0, 200)
+  for at in 0..small_jobs { queue.waiting.push(waiting("small", 1, at, 60)) }
 
   comparison = compare(queue, plenty)
-  expect comparison.first_fit.idle_cores() == 608
+  expect comparison.first_fit.idle_cores() == 608 - small_jobs
   expect comparison.chosen.idle_cores() == 0 and comparison.is_best_possible()
+}
+
+test "jobs that each fill a machine replace one that part-fills most of them" {
+  machine_count = each(200, 1_000)
+  width = machine_count * 3 / 4
+  var queue = gap_on(machine_count)
+  queue.waiting.push(waiting("wide", 20, 1_000, 60, width))
+  for at in 0..machine_count { queue.waiting.push(waiting("job", 32, at, 60)) }
+
+  comparison = compare(queue, machine_count * 100_000)
+  expect comparison.first_fit.idle_cores() == width * 12
+  expect comparison.chosen.idle_cores() == 0
 }

@@ -10,6 +10,7 @@ import ./plan { Plan, idle_in }
 import ./promises { started_load }
 import ./queue { Amount, Start }
 import ./repacking
+import ./swapping
 
 part proofs/fillers
 
@@ -32,11 +33,15 @@ pub fn propose(gap: Plan, first_fit: [Start], max_steps: Int) -> Proposal {
 
   // A search of the whole cluster settles it, if that can finish.
   if cores < most_cores {
-    steps += max_steps / 4
+    steps += max_steps / 8
     outcome = packing.pack(gap.rooms, supplies, cores, edit steps)
     if outcome.fillers is some(better) { best = better }
     if outcome.is_finished { most_cores = outcome.cores }
   }
+
+  // If it couldn't finish, it may have spent all its steps on where to put one wide job.
+  steps = max_steps / 8
+  best = swapping.improve(gap.rooms, supplies, best, most_cores, edit steps)
 
   prove every plan: Plan {
     if plan.builds_on(gap) { idle_in(gap.rooms) - most_cores <= idle_in(plan.rooms) }
