@@ -1,9 +1,11 @@
 # Notes
 
 ## Open questions
-- **Where is the old C scheduler?** SPEC.md says to keep its reservation code, but none was given. So legacy/ has a stand-in, written from the spec's description. The real one can take its place behind src/old_scheduler.c. If it orders jobs by anything but age, or pads its reserved starts, rule 7 will refuse its answers.
+- **Where is the old C scheduler?** SPEC.md says to keep its reservation code, but none was given. So legacy/ has a stand-in, written from the spec's description. The real one can take its place behind src/old_scheduler.c. If it orders jobs by anything but age, or pads its reserved starts, rule 7 will refuse its answers. If it crashes, or reserves minute 0 for a job that can start at once, the whole run stops, and not just that queue.
+- **May the reservation move to other machines, if its minute stays the same?** Here it can't, since the spec keeps the reservation code. Say that n1 is idle, n2 and n3 are busy for an hour, and the oldest job needs two whole machines. It gets n1 and n2, so a two-hour job is told that it could delay it, and n1 stays idle. Reserving n2 and n3 would run that job and delay nobody.
+- **May jobs that start in turn be placed with the next job in mind?** Here each takes the first machines that fit. So on an empty cluster, a one-core job can take the only large machine, and the large job behind it waits out its whole limit, though both could have started at once.
 - **What if the oldest job can start at once?** The spec only has it waiting. Here jobs start in turn while they fit, and the first that doesn't gets the reservation. Otherwise fillers could push back a large job that is second in line.
-- **What is the best set?** Here it's the one that leaves the fewest cores idle right now. Memory and time limits decide which sets are allowed. How long a filler keeps its cores busy doesn't count, and nor does how long it has waited. So a job may be passed over many times, until it's the oldest and gets the reservation.
+- **What is the best set?** Here it's the one that leaves the fewest cores idle right now. Memory and time limits decide which sets are allowed. How long a filler keeps its cores busy doesn't count, and nor does how long it has waited. So 16 cores for one minute beat 15 cores for ten hours, and a job may be passed over many times, until it's the oldest and gets the reservation. The alternative is to count core-minutes within the gap, but the spec's promise about idle cores would still have to hold.
 - **Is a set that's nearly the best good enough?** On a large or awkward queue, no search can promise the best in useful time. The report then says so, and by how much it could be off.
 - **What does a saved queue look like?** No format was given, so it's the JSON in README.md.
 
@@ -19,7 +21,6 @@
 ## Other rules
 - The oldest job is the one with the most `waited_minutes`. A tie goes to the one that's listed first.
 - A job that wouldn't fit even on an empty cluster gets no reservation, and holds nobody up.
-- The reservation names its machines, and a filler can't move it to others.
 - A filler may end in the very minute of the reserved start. A longer one may only use what the reserved job leaves over.
 - If the old scheduler's answer breaks rule 1, 2, 4 or 7, the queue gets an error in place of a report. Which machines it picks is up to it.
 - Only one job has a reservation. Fillers may delay the jobs behind it.

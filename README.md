@@ -62,14 +62,16 @@ The best set is the one that leaves the fewest cores idle. Finding it is a knaps
 
 **Where the proofs stop.**
 - They begin with the queue as it was read, with its oldest job first, and end with the values that the report puts into words.
-- "No other choice" means no other set of fillers. The reservation, and the jobs that start in turn, stay on the machines that the old scheduler gave them.
+- The reservation, and the jobs that start in turn, stay on the machines that the old scheduler gave them. The earliest start, "could delay" and "No choice could do better" all take those machines as given. Other machines might allow a sooner start, or fewer idle cores.
+- Idle cores are counted now. The new choice may leave more idle a minute later.
 - They don't say that a report is always produced. A panic or an error would break none of them.
 
-**Checked on every run.** Nothing is proved of the C code, or of the starts that the search proposes. Each start is checked for fitting, and the C code's answer for fairness to the oldest job. Those checks are what's proved. If one fails, the queue gets an error in place of a report (a panic, if it was the search's). The C code runs in a sandbox.
+**Checked on every run.** Nothing is proved of the C code, or of the starts that the search proposes. Each start is checked for fitting, and the C code's answer for fairness to the oldest job. Those checks are what's proved. If one fails, the queue gets an error in place of a report (a panic, if it was the search's). The C code runs in a sandbox. If it crashes, or answers with a number out of range, that's a panic too. A panic exits with 101, and the queues after that one get no report.
 
 **Only tested:**
 - That the C code's answers pass those checks, and that its fillers are the first that fit. It's compared with a minute-by-minute model.
 - That the search does find the best set, and says so, when it has enough steps. That's compared with trying every set, on thousands of queues of up to 4 machines. Copies of those queues that are up to 40 times as wide have to do as well. On larger ones, N may be well above what could really be gained.
+- Which reason is given when several are true, such as that a job which can never run is told so.
 - That of jobs that are alike, the oldest start first, and that the largest numbers don't overflow.
 - Reading a queue, putting its jobs in order of age, and wording the report. test/large.py checks each line of the printed text against the saved queue, for one large queue and 60 small ones.
 
