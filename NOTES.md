@@ -1,13 +1,7 @@
 # Notes
 
 ## Open questions
-- **Where is the old C scheduler?** SPEC.md says to keep its reservation code, but none was given. So legacy/ has a stand-in, written from the spec's description. The real one can take its place behind src/old_scheduler.c. If it orders jobs by anything but age, or pads its reserved starts, rule 7 will refuse its answers. If it crashes, or reserves minute 0 for a job that can start at once, the whole run stops, and not just that queue.
-- **May the reservation move to other machines, if its minute stays the same?** Here it can't, since the spec keeps the reservation code. Say that n1 is idle, n2 and n3 are busy for an hour, and the oldest job needs two whole machines. It gets n1 and n2, so a two-hour job is told that it could delay it, and n1 stays idle. Reserving n2 and n3 would run that job and delay nobody.
-- **May jobs that start in turn be placed with the next job in mind?** Here each takes the first machines that fit. So on an empty cluster, a one-core job can take the only large machine, and the large job behind it waits out its whole limit, though both could have started at once.
-- **What if the oldest job can start at once?** The spec only has it waiting. Here jobs start in turn while they fit, and the first that doesn't gets the reservation. Otherwise fillers could push back a large job that is second in line.
-- **What is the best set?** Here it's the one that leaves the fewest cores idle right now. Memory and time limits decide which sets are allowed. How long a filler keeps its cores busy doesn't count, and nor does how long it has waited. So 16 cores for one minute beat 15 cores for ten hours, and a job may be passed over many times, until it's the oldest and gets the reservation. The alternative is to count core-minutes within the gap, but the spec's promise about idle cores would still have to hold.
-- **Is a set that's nearly the best good enough?** On a large or awkward queue, no search can promise the best in useful time. The report then says so, and by how much it could be off.
-- **What does a saved queue look like?** No format was given, so it's the JSON in README.md.
+None.
 
 ## Rules that always hold
 1. No filler pushes back the reserved start, provided that jobs keep to their time limits.
@@ -17,8 +11,15 @@
 5. No job waits when there is still room to start it, and the reason given for each wait is true.
 6. A choice is only called the best possible if no other leaves fewer cores idle. Otherwise, no other uses more cores than the report allows for.
 7. The oldest job that has to wait gets the reservation, for the earliest minute at which enough machines have room. Only older jobs start in turn.
+8. In either play of a forecast, a job that's given a reserved start, now or later, starts at that very minute.
+9. At no minute of either play is a machine promised more than it has, and no job starts twice.
+10. Looking further ahead never changes a start that a shorter forecast gave.
 
 ## Other rules
+- The old scheduler is the stand-in in legacy/, which was written from the spec's description. If it crashes, or reserves minute 0, the whole run stops, and not just that queue.
+- Jobs start in turn while they fit, and the first that doesn't gets the reservation.
+- The reservation, and each job that starts in turn, gets the first machines that fit. They don't move, even if other machines would let another job start.
+- The best set is the one that leaves the fewest cores idle right now. How long a filler keeps its cores busy doesn't count, and nor does how long it has waited. So 16 cores for one minute beat 15 cores for ten hours.
 - The oldest job is the one with the most `waited_minutes`. A tie goes to the one that's listed first.
 - A job that wouldn't fit even on an empty cluster gets no reservation, and holds nobody up.
 - A filler may end in the very minute of the reserved start. A longer one may only use what the reserved job leaves over.
@@ -30,3 +31,12 @@
 - A wait's reason is about the room that the new choice leaves. It begins "Other fillers got the room" if the job would have fitted the gap alone.
 - Numbers are whole, and at most 2,147,483,647, since the C code uses ints. Cores, limits and minutes left are at least 1, so a job that's at or past its limit has to be saved with 1 minute left.
 - A queue is refused if it has an unknown field, a repeated name, or running jobs that hold more than a machine has. The other queues are still reported on.
+
+## Forecasts and single jobs
+- In each play, jobs start at minute 0 and at each minute in which a job ends, up to and including the last. What starts, and where, is what the report on the queue as it then stands would start under that choice. Waiting jobs keep their order of age.
+- Minute 0 has the effort given. Later minutes have a hundredth of it, rounded down, and at least 1.
+- If the old scheduler's answer is wrong at any minute of either play, the queue gets an error, and nothing else. A play stops asking it once no job that could run is waiting.
+- `after` names the jobs that end in that minute on any of the job's machines: running jobs as listed, then the others oldest first. If there are none, `after` is left out. That happens when a job was only held back by a reservation.
+- Idle core-minutes count from 0 to the forecast's end, only while some job that could run is waiting. They're exact, however large.
+- For sooner and later, `later` comes after every time. A job that's `later` in both plays counts as neither.
+- `--job` answers for a running job from the saved queue alone, without asking the old scheduler.
