@@ -5,12 +5,14 @@ import ./queue { Start }
 
 const friday: [u8] = embed "../examples/friday.json"
 const friday_report: [u8] = embed "../examples/friday.txt"
+const cases = embed "cases/"
 
 fn saved_queues() -> FakeDisk {
   var disk = FakeDisk.new()
   disk.files["friday.json"] = friday
   disk.files["empty.json"] = copy `{"machines": []}`.bytes
   disk.files["cut.json"] = friday[..1]
+  for (name, contents) in cases { disk.files[name] = contents }
   disk
 }
 
@@ -45,4 +47,36 @@ test "nothing is shown of a schedule that breaks a rule" {
   expect Log.lines == [
     "idle-nodes: friday.json: the old scheduler's answer is wrong: a job that it starts in turn doesn't fit",
   ]
+}
+
+test "one job is looked up in each queue, and a queue without it doesn't stop the others" {
+  Env.arguments = ["--job", "fluid", "friday.json", "quiet.json", "busy.json", "later.json"]
+  expect main() == 1 and Log.lines == ["idle-nodes: quiet.json: no job is named fluid"]
+  expect Stdout.out == """
+    == friday.json ==
+    fluid starts now on n2, n3.
+
+    == busy.json ==
+    fluid waits. It's first in line, and has the reserved start.
+
+    == later.json ==
+    fluid is running, with 44m left.
+
+    """
+}
+
+test "a job that waits is given the report's own reason" {
+  name = each("genome", "mesh", "render", "stats", "graph", "cosmos")
+  row = friday_report.utf8_lossy().lines().last_where(line => line.starts_with("  {name} "))
+  reason = row?.split_text("  ").last() else panic("the report has a row for it")
+
+  Env.arguments = ["--job", name, "friday.json"]
+  expect main() == 0 and Stdout.out == "== friday.json ==\n{name} waits. {reason.trim()}\n"
+}
+
+test "only a job's whole name finds it" {
+  name = each("flu", "Fluid", "n1", "")
+  Env.arguments = ["--job", name, "friday.json"]
+  expect main() == 1 and Stdout.out == ""
+  expect Log.lines == ["idle-nodes: friday.json: no job is named {name}"]
 }

@@ -2,8 +2,8 @@
 import unicode
 import ./comparison { Comparison }
 import ./plan { Plan }
-import ./queue { Amount, Start, WaitingJob }
-import ./reasons { Reason, wait_of }
+import ./queue { Amount, RunningJob, Start, WaitingJob }
+import ./reasons { Reason, Wait, wait_of }
 
 pub fn report(comparison: Comparison) -> Text {
   gap = comparison.gap
@@ -19,6 +19,22 @@ pub fn report(comparison: Comparison) -> Text {
   ]
     .filter(paragraph => not paragraph.is_empty())
     .join("\n")
+}
+
+// What the new choice does with one waiting job.
+pub fn waiting_answer(comparison: Comparison, job: Size) -> Text {
+  plan = comparison.chosen
+  waiting = plan.queue.waiting[job]
+  if wait_of(comparison, job) is some(wait) {
+    return "{waiting.name} waits. {wait_text(wait, waiting, plan)}\n"
+  }
+
+  start = plan.starts.first_where(start => start.job == job) else panic("a job waits or starts")
+  "{waiting.name} starts now on {names(plan, start.machines)}.\n"
+}
+
+pub fn running_answer(job: RunningJob) -> Text {
+  "{job.name} is running, with {duration(job.minutes_left)} left.\n"
 }
 
 // An empty section is left out.
@@ -75,11 +91,15 @@ fn waiting_rows(comparison: Comparison) -> List<List<Text>> {
   var rows = List<List<Text>>()
   for index, job in plan.queue.waiting {
     wait = wait_of(comparison, index) else continue
-    opening = if wait.is_passed_over { "Other fillers got the room. " } else { "" }
-    rows.push(job_cells(job) + ["{opening}{explain(wait.reason, job, plan)}"])
+    rows.push(job_cells(job) + [wait_text(wait, job, plan)])
   }
 
   rows
+}
+
+fn wait_text(wait: Wait, job: WaitingJob, plan: Plan) -> Text {
+  opening = if wait.is_passed_over { "Other fillers got the room. " } else { "" }
+  "{opening}{explain(wait.reason, job, plan)}"
 }
 
 fn explain(reason: Reason, job: WaitingJob, plan: Plan) -> Text {

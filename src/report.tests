@@ -56,3 +56,8 @@ test "a search that was cut short doesn't call its choice the best" {
     "The old choice stands. The search reached its limit, and another choice might use up to 3 more cores.\n"
   )
 }
+
+test "a job that starts in turn is told so, as a filler is" {
+  queue = Queue { machines: [machine("n1", 4, 8)], running: [], waiting: [waiting("a", 3, 0, 10)] }
+  expect waiting_answer(compare(queue, 1_000), 0) == "a starts now on n1.\n"
+}
