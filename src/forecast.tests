@@ -1,0 +1,127 @@
+import ./comparison { OldSchedulerFault }
+import ./old_scheduler { Front, OldChoice, OldScheduler }
+import ./queue { Start }
+import ./samples { gap_with, random_queue }
+
+const plenty = 1_000_000
+
+// Every job in a random queue has ended by this minute.
+const long_enough = 100
+
+fn play_of(queue: Queue, choice: Choice, minutes: Positive, max_steps: Int = plenty) -> Play {
+  both = forecast(compare(queue, plenty), minutes, max_steps)
+  match choice {
+    :first_fit => both.first_fit
+    :chosen => both.chosen
+  }
+}
+
+data Modeled {
+  starts: List<TimedStart> = [],
+  idle_core_minutes: Int = 0,
+  reserved: List<(Size, Int)> = [],  // Each job that was given a reserved start, and its minute.
+}
+
+// Ticks through every minute, and knows the jobs by name.
+fn modeled(saved: Queue, choice: Choice, minutes: Positive, max_steps: Int = plenty) -> Modeled {
+  var queue = copy saved, model = Modeled {}, has_ended = false
+  position =
+    Map.of_pairs(List.filled_by(saved.waiting.size, at => (saved.waiting[at].name, Size(at))))
+  for minute in 0..=minutes {
+    if minute == 0 or has_ended {
+      comparison = compare(queue, if minute == 0 { plenty } else { max_steps })
+      plan = if choice is :chosen { comparison.chosen } else { comparison.first_fit }
+      if plan.reservation is some(held) {
+        model.reserved.push((position[plan.queue.waiting[held.job].name], minute + held.at))
+      }
+
+      for start in plan.starts {
+        job = plan.queue.waiting[start.job]
+        model.starts.push(TimedStart {
+          job: position[job.name],
+          machines: start.machines,
+          at: minute,
+        })
+
+        queue.waiting.retain(other => other.name != job.name)
+        queue.running.push(RunningJob {
+          name: job.name,
+          machines: start.machines,
+          need: job.need,
+          minutes_left: job.time_limit,
+        })
+      }
+    }
+
+    is_wanted = queue.waiting.any(job => {
+      queue.machines.count(machine => machine.capacity.covers(job.need)) >= job.machine_count
+    })
+
+    if is_wanted and minute < minutes {
+      model.idle_core_minutes += queue.machines.sum(machine => machine.capacity.cores)
+        - queue.running.sum(job => job.need.cores * job.machines.size)
+    }
+
+    has_ended = queue.running.any(job => job.minutes_left == 1)
+    queue.running.retain(job => job.minutes_left > 1)
+    for edit job in queue.running { job.minutes_left -= 1 }
+  }
+
+  model
+}
+
+test "each play agrees with a model that ticks through every minute" {
+  var parted = 0
+  for seed in 0..400 {
+    queue = random_queue(u64(seed), max_jobs: 12)
+    minutes = [1, 3, 7, long_enough][seed % 4]
+    max_steps = [0, 100, 10_000][seed % 3]
+    both = forecast(compare(queue, plenty), minutes, max_steps)
+    for (choice, play) in [(Choice.first_fit, both.first_fit), (Choice.chosen, both.chosen)] {
+      model = modeled(queue, choice, minutes, max_steps)
+      expect play.starts == model.starts and play.idle_core_minutes == model.idle_core_minutes
+    }
+
+    if both.first_fit.starts != both.chosen.starts { parted += 1 }
+  }
+
+  expect parted >= 40  // Otherwise these queues would be too easy to show anything.
+}
+
+test "a job that's given a reserved start, now or later, starts at that very minute" {
+  choice = each(Choice.all)
+  var promises = 0
+  for seed in 0..200 {
+    queue = random_queue(u64(seed), max_jobs: 12)
+    starts = play_of(queue, choice, long_enough).starts
+    for (job, minute) in modeled(queue, choice, long_enough).reserved {
+      expect starts.filter(start => start.job == job).map(start => Int(start.at)) == [minute]
+      promises += 1
+    }
+  }
+
+  expect promises >= 500
+}
+
+test "looking further ahead never changes a start" (seed: u64, choice: Choice) {
+  queue = random_queue(seed, max_jobs: 12)
+  furthest = play_of(queue, choice, 2_147_483_647, max_steps: 300).starts
+  for minutes in 1..=15 {
+    expect play_of(queue, choice, minutes, max_steps: 300).starts
+      == furthest.filter(start => start.at <= minutes)
+  }
+}
+
+test "a wrong answer from C at a later minute of either play is refused" {
+  now = compare(gap_with([]), plenty)
+  front = Front { in_turn: [], reservation: none }
+  right = OldChoice {
+    front: Front { ..front, in_turn: [Start { job: 0, machines: [0] }] },
+    fillers: [],
+  }
+
+  // Each play asks once, at minute 60.
+  for _ in 0..each(0, 1) { OldScheduler.schedule.answer_next(right) }
+  OldScheduler.schedule.answer_next(OldChoice { front, fillers: [] })
+  expect forecast(now, 60, plenty) fails OldSchedulerFault.out_of_turn
+}
