@@ -36,7 +36,7 @@ None.
 - In each play, jobs start at minute 0 and at each minute in which a job ends, up to and including the last. What starts, and where, is what the report on the queue as it then stands would start under that choice. Waiting jobs keep their order of age.
 - Minute 0 has the effort given. Later minutes have a hundredth of it, rounded down, and at least 1.
 - If the old scheduler's answer is wrong at any minute of either play, the queue gets an error, and nothing else. A play stops asking it once no job that could run is waiting.
-- `after` names the jobs that end in that minute on any of the job's machines: running jobs as listed, then the others oldest first. If there are none, `after` is left out. That happens when a job was only held back by a reservation.
+- `after` names the jobs that end in that minute on any of the job's machines: running jobs as listed, then the others oldest first. If there are none, which takes an old scheduler that moves its reservation, `after` is left out.
 - Idle core-minutes count from 0 to the forecast's end, only while some job that could run is waiting. They're exact, however large.
 - For sooner and later, `later` comes after every time. A job that's `later` in both plays counts as neither.
 - `--job` answers for a running job from the saved queue alone, without asking the old scheduler.

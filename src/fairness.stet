@@ -38,16 +38,21 @@ spec fn machines_ready(gap: Plan, job: Size, minute: Int) -> Int {
   })
 }
 
+pub fn fits_when_empty(queue: Queue, job: Size) -> Bool {
+  require job < queue.waiting.size
+  claim result == could_ever_run(queue, job)
+
+  waiting = queue.waiting[job]
+  queue.machines.count(machine => machine.capacity.covers(waiting.need)) >= waiting.machine_count
+}
+
 pub fn keeps_turns(gap: Plan) -> Bool {
   claim result == is_in_turn(gap)
 
   queue = gap.queue
   turn = gap.reservation?.job else queue.waiting.size
   for job in 0..turn {
-    if not gap.is_undecided(job) { continue }
-    waiting = queue.waiting[job]
-    large_enough = queue.machines.count(machine => machine.capacity.covers(waiting.need))
-    if large_enough >= waiting.machine_count { return false }
+    if gap.is_undecided(job) and fits_when_empty(queue, job) { return false }
   }
 
   gap.starts.all(start => start.job < turn)

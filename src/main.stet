@@ -1,34 +1,46 @@
-// idle-nodes [--effort N] [--job NAME] QUEUE...
+// idle-nodes [--effort N] [--forecast MINUTES] [--job NAME] QUEUE...
 import cli
 import io
 import system
-import ./comparison { OldSchedulerFault, compare }
+import ./comparison { Comparison, OldSchedulerFault, compare }
+import ./forecast { Forecast, forecast }
 import ./queue { Positive, Queue }
 import ./queue_file { InvalidQueue }
-import ./report { report, running_answer, waiting_answer }
+import ./report { forecast_report, report, running_answer, waiting_answer }
 
 // Compares the old and the new choice of fillers for each saved queue, and says why the other jobs
-// have to wait.
+// have to wait. Jobs that end early or arrive later will change a forecast's times.
 data Options {
   queues: QueueFiles,
   effort: Positive = 200,  // search each queue for up to N million steps
+  forecast: Positive?,     // say when each job will start, up to MINUTES from now
   job: Text?,              // answer for this job alone, in place of each report
 }
 
 type QueueFiles = List<cli.File> where it.size > 0
 
 Options is cli.Cli {
-  queues as "QUEUE", effort as "--effort N", job as "--job NAME"
+  queues as "QUEUE", effort as "--effort N", forecast as "--forecast MINUTES", job as "--job NAME"
 }
 
 data UnknownJob { name: Text }
 
-fn Options.max_steps(self) -> Int { @effort * 1_000_000 }
+const steps_per_effort = 1_000_000
+
+fn Options.max_steps(self) -> Int { @effort * steps_per_effort }
+
+// Returns none unless a forecast was asked for.
+fn Options.forecast_from(self, now: Comparison) -> Forecast? {
+  later_effort = max(@effort / 100, 1)
+  forecast(now, try @forecast, later_effort * steps_per_effort)
+}
 
 fn report_on(file: cli.File, options: Options) -> Text {
   queue = queue_file.parse(io.read(file.path()))
   if options.job is some(name) { return answer_for(name, queue, options) }
-  report(compare(queue, options.max_steps()))
+  now = compare(queue, options.max_steps())
+  ahead = options.forecast_from(now) else return report(now)
+  "{report(now)}\n{forecast_report(ahead)}"
 }
 
 fn answer_for(name: Str, queue: Queue, options: Options) -> Text {

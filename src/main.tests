@@ -1,7 +1,7 @@
 // These tests run the real main, and the real C code, with a simulated disk.
 import system { FakeDisk, FakeEnv, FakeLog, FakeStdout }
 import ./old_scheduler { Front, OldChoice, OldScheduler }
-import ./queue { Start }
+import ./queue { Reservation, Start }
 
 const friday: [u8] = embed "../examples/friday.json"
 const friday_report: [u8] = embed "../examples/friday.txt"
@@ -79,4 +79,35 @@ test "only a job's whole name finds it" {
   Env.arguments = ["--job", name, "friday.json"]
   expect main() == 1 and Stdout.out == ""
   expect Log.lines == ["idle-nodes: friday.json: no job is named {name}"]
+}
+
+test "a forecast follows each report" {
+  (arguments, expected) = each(
+    ("1440 friday.json", "friday.txt"),
+    ("60 edge.json quiet.json", "edge.txt"),
+    ("2880 worse.json", "worse.txt"),
+    ("300 chain.json", "chain.txt"),
+    ("2147483647 big.json", "big.txt"),
+  )
+
+  Env.arguments = "--forecast {arguments}".words().map(word => "{word}")
+  expect main() == 0 and Stdout.out == Fs.files[expected].utf8_lossy() and Log.lines.is_empty()
+}
+
+test "a bad number of minutes is a wrong command line" {
+  Env.arguments = ["--forecast", each("0", "-1", "2147483648", "1.5", "1h", ""), "quiet.json"]
+  expect main() == 2 and Stdout.out == "" and Log.lines[0].contains("--forecast")
+}
+
+test "a wrong answer at a later minute leaves nothing of that queue's report" {
+  Env.arguments = ["--forecast", "125", "busy.json", "quiet.json"]
+  reservation = Reservation { job: 0, machines: [0, 1], at: 125 }
+  for reserved in [some(reservation), none] {
+    front = Front { in_turn: [], reservation: reserved }
+    OldScheduler.schedule.answer_next(OldChoice { front, fillers: [] })
+  }
+
+  expect main() == 1 and Stdout.out.starts_with("== quiet.json ==\n")
+  expect Log.lines
+    == ["idle-nodes: busy.json: the old scheduler's answer is wrong: it passes over an older job"]
 }

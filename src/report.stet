@@ -1,9 +1,13 @@
 // Writes a comparison out for someone at the help desk.
 import unicode
 import ./comparison { Comparison }
+import ./fairness { fits_when_empty }
+import ./forecast { Forecast, Play, TimedStart }
 import ./plan { Plan }
-import ./queue { Amount, RunningJob, Start, WaitingJob }
+import ./queue { Amount, Queue, RunningJob, Start, WaitingJob }
 import ./reasons { Reason, Wait, wait_of }
+
+part forecast_report
 
 pub fn report(comparison: Comparison) -> Text {
   gap = comparison.gap
@@ -30,7 +34,7 @@ pub fn waiting_answer(comparison: Comparison, job: Size) -> Text {
   }
 
   start = plan.starts.first_where(start => start.job == job) else panic("a job waits or starts")
-  "{waiting.name} starts now on {names(plan, start.machines)}.\n"
+  "{waiting.name} starts now on {names(plan.queue, start.machines)}.\n"
 }
 
 pub fn running_answer(job: RunningJob) -> Text {
@@ -58,7 +62,7 @@ fn reservation_line(gap: Plan) -> Text {
   reserved =
     gap.reservation else return "No job needs a reserved start, so there is no gap to fill.\n"
   name = gap.queue.waiting[reserved.job].name
-  "Reserved: {name} starts in {duration(reserved.at)} on {names(gap, reserved.machines)}.\n"
+  "Reserved: {name} starts in {duration(reserved.at)} on {names(gap.queue, reserved.machines)}.\n"
 }
 
 fn choice(title: Str, plan: Plan, gap: Plan) -> Text {
@@ -69,7 +73,7 @@ fn choice(title: Str, plan: Plan, gap: Plan) -> Text {
 
 fn start_rows(plan: Plan, starts: [Start]) -> List<List<Text>> {
   starts.sorted_by(start => start.job).map(start => {
-    job_cells(plan.queue.waiting[start.job]) + ["on {names(plan, start.machines)}"]
+    job_cells(plan.queue.waiting[start.job]) + ["on {names(plan.queue, start.machines)}"]
   })
 }
 
@@ -152,8 +156,8 @@ fn job_cells(job: WaitingJob) -> List<Text> {
   [job.name, "{each_of}{amount(job.need)}", duration(job.time_limit)]
 }
 
-fn names(plan: Plan, machines: [Size]) -> Text {
-  machines.map(machine => plan.queue.machines[machine].name).join(", ")
+fn names(queue: Queue, machines: [Size]) -> Text {
+  machines.map(machine => queue.machines[machine].name).join(", ")
 }
 
 fn amount(of: Amount) -> Text { "{of.cores.with_noun("core")}, {memory_size(of.memory)}" }

@@ -1,5 +1,7 @@
 import ./comparison { compare }
-import ./queue { Queue }
+import ./forecast { forecast }
+import ./old_scheduler { Front, OldChoice, OldScheduler }
+import ./queue { Queue, Reservation }
 import ./samples { gap_with, machine, running, waiting }
 
 test "a queue with no gap still says why a job waits" {
@@ -60,4 +62,56 @@ test "a search that was cut short doesn't call its choice the best" {
 test "a job that starts in turn is told so, as a filler is" {
   queue = Queue { machines: [machine("n1", 4, 8)], running: [], waiting: [waiting("a", 3, 0, 10)] }
   expect waiting_answer(compare(queue, 1_000), 0) == "a starts now on n1.\n"
+}
+
+fn forecast_text(queue: Queue, minutes: Int) -> Text {
+  forecast_report(forecast(compare(queue, 1_000), minutes, 1_000))
+}
+
+test "`after` names running jobs first, and then the others by age and not by when they started" {
+  queue = Queue {
+    machines: [machine("n1", 8, 8), machine("n2", 1, 8)],
+    running: [
+      RunningJob { ..running([0], 2, 0, 10), name: "brief" },
+      RunningJob { ..running([1], 1, 0, 30), name: "elsewhere" },
+      RunningJob { ..running([0], 5, 0, 30), name: "here" },
+    ],
+    waiting: [waiting("large", 8, 0, 5), waiting("older", 2, 0, 20), waiting("newer", 1, 0, 30)],
+  }
+
+  expect forecast_text(queue, 30).contains("new in 30m  on n1 after here, older, newer\n")
+}
+
+test "a job that starts because the reservation moved has no `after`" {
+  queue = Queue {
+    machines: [machine("n1", 8, 8), machine("n2", 8, 4), machine("n3", 1, 1)],
+    running: [running([0, 1], 4, 0, 30), running([2], 1, 0, 10)],
+    waiting: [waiting("large", 8, 0, 5), waiting("long", 4, 8, 60)],
+  }
+
+  // Minute 0, and then minute 10 of each play.
+  for (machine, at) in [(0, 30), (0, 20), (1, 20)] {
+    front = Front { in_turn: [], reservation: Reservation { job: 0, machines: [machine], at } }
+    OldScheduler.schedule.answer_next(OldChoice { front, fillers: [] })
+  }
+
+  expect forecast_text(queue, 10).contains("  long   old later  new in 10m  on n1\n")
+}
+
+test "one core-minute is singular" {
+  queue = Queue {
+    machines: [machine("n1", 2, 0)],
+    running: [running([0], 1, 0, 2)],
+    waiting: [waiting("large", 2, 0, 5)],
+  }
+
+  expect forecast_text(queue, 1) == """
+    Forecast for 1m, if no jobs arrive and each uses its whole limit:
+      large  old later  new later
+
+    Old choice: 0 jobs started, 1 core-minute idle while jobs wait
+    New choice: 0 jobs started, 1 core-minute idle while jobs wait
+    The new choice starts 0 jobs sooner and 0 jobs later.
+
+    """
 }
