@@ -12,6 +12,10 @@ pub fn forecast_report(ahead: Forecast) -> Text {
     + "The new choice starts {sooner} sooner and {later} later.\n"
 }
 
+pub fn job_forecast(ahead: Forecast, job: Size) -> Text {
+  "{forecast_title(ahead)}{indented([forecast_rows(ahead)[job]])}"
+}
+
 fn forecast_title(ahead: Forecast) -> Text {
   "Forecast for {duration(ahead.minutes)}, if no jobs arrive and each uses its whole limit:\n"
 }

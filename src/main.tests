@@ -111,3 +111,25 @@ test "a wrong answer at a later minute leaves nothing of that queue's report" {
   expect Log.lines
     == ["idle-nodes: busy.json: the old scheduler's answer is wrong: it passes over an older job"]
 }
+
+test "one job's forecast is its row alone, unless it's running" {
+  Fs.files["later.json"] = Fs.files["mesh.json"]
+  Env.arguments = ["--forecast", "720", "--job", "mesh", "friday.json", "later.json"]
+  expect main() == 0 and Stdout.out == """
+    == friday.json ==
+    mesh waits. Other fillers got the room. No machine has 10 cores free.
+
+    Forecast for 12h, if no jobs arrive and each uses its whole limit:
+      mesh  old now  new in 10h  on n3 after survey
+
+    == later.json ==
+    mesh is running, with 44m left.
+
+    """
+}
+
+test "a job that starts now, or never, has a row too" {
+  (name, row) = each(("fluid", "old later  new now  on n2, n3"), ("cosmos", "old never  new never"))
+  Env.arguments = ["--job", name, "--forecast", "720", "friday.json"]
+  expect main() == 0 and Stdout.out.ends_with("its whole limit:\n  {name}  {row}\n")
+}
