@@ -231,21 +231,27 @@ def report_on(queue, *options):
     return text.removeprefix("== queue.json ==\n")
 
 
-queue = generate(*([int(number) for number in sys.argv[1:]] or [2_000, 20_000]), seed=1)
-report = report_on(queue)
-old_idle, new_idle = check(queue, report)
-print(f"idle cores: {old_idle} with first-fit, {new_idle} as a set")
-assert new_idle < old_idle / 2
-assert "Starting in turn" in report
+def main():
+    queue = generate(*([int(number) for number in sys.argv[1:]] or [2_000, 20_000]), seed=1)
+    report = report_on(queue)
+    old_idle, new_idle = check(queue, report)
+    print(f"idle cores: {old_idle} with first-fit, {new_idle} as a set")
+    assert new_idle < old_idle / 2
+    assert "Starting in turn" in report
 
-all_reports = ""
-for seed in range(60):
-    queue = generate(4 + seed % 7, 2 + seed, seed)
-    report = report_on(queue, "--effort", "1")
-    check(queue, report)
-    all_reports += report
+    all_reports = ""
+    for seed in range(60):
+        queue = generate(4 + seed % 7, 2 + seed, seed)
+        report = report_on(queue, "--effort", "1")
+        check(queue, report)
+        all_reports += report
 
-# Otherwise these queues would leave some of the wording unchecked.
-for words in ["Other fillers", "can never run", "Memory is short", "could delay", "only 1 has",
-              "only 2 have", "of that once", "choice stands", "could do better", "its limit, and"]:
-    assert words in all_reports, words
+    # Otherwise these queues would leave some of the wording unchecked.
+    for words in ["Other fillers", "can never run", "Memory is short", "could delay", "only 1 has",
+                  "only 2 have", "of that once", "choice stands", "could do better",
+                  "its limit, and"]:
+        assert words in all_reports, words
+
+
+if __name__ == "__main__":
+    main()
