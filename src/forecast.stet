@@ -1,13 +1,22 @@
 // Plays a queue forward under each choice, supposing that no jobs arrive and each uses its whole
 // limit. Here a time is a number of minutes from when the queue was saved.
 import ./comparison { Comparison, compare }
-import ./plan { Plan }
-import ./queue { Count, Positive, Queue, Reservation, RunningJob }
+import ./plan { Plan, never_overbooked }
+import ./promises {
+  Resource, held_by, is_complete, load_only_falls, running_load, share, started_load, unused,
+}
+import ./queue { Count, Positive, Queue, Reservation, RunningJob, Start }
+
+part proofs/playing
 
 pub data Forecast { minutes: Positive, first_fit: Play, chosen: Play }
 
 // `now` decides minute 0, and the search has `max_steps` at each later minute.
 pub fn forecast(now: Comparison, minutes: Positive, max_steps: Int) -> Forecast {
+  claim if succeeds {
+    result.first_fit.queue == now.gap.queue and result.chosen.queue == now.gap.queue
+  }
+
   Forecast {
     minutes,
     first_fit: play_out(now, :first_fit, minutes, max_steps: 0),  // It has no use for a search.
@@ -31,12 +40,65 @@ pub type Play {
   pub readonly queue: Frozen<Queue>,  // As it was saved.
   pub readonly starts: List<TimedStart> = [],
   pub readonly idle_core_minutes: i128 = 0,  // While a job that could run was waiting.
+  minute: Count = 0,                         // The last at which jobs had a chance to start.
   waiting: List<Size>,                       // The jobs that haven't started, oldest first.
+}
+  // **Rule 9.** No machine is promised more than it has, at any minute, and no job starts twice.
+  claim is_never_overbooked(@queue, @starts)
+  claim @starts.all_distinct(start => start.job)
+  claim every start in @starts {
+    is_complete(@queue, start.job, start.machines) and start.at <= @minute
+  }
+
+  claim are_left(@waiting, @queue, @starts)
+
+spec fn is_never_overbooked(queue: Queue, starts: [TimedStart]) -> Bool {
+  every machine in 0..queue.machines.size {
+    every resource: Resource {
+      every minute: Int {
+        if minute >= 0 {
+          unused_in_play(queue, starts, machine, resource, minute) >= 0
+        }
+      }
+    }
+  }
+}
+
+spec fn unused_in_play(
+  queue: Queue,
+  starts: [TimedStart],
+  machine: Size,
+  resource: Resource,
+  minute: Int,
+) -> Int {
+  has = queue.machines.get(machine) else return 0
+  share(has.capacity, resource)
+    - running_load(queue.running, machine, resource, minute)
+    - timed_load(queue, starts, machine, resource, minute)
+}
+
+spec fn timed_load(
+  queue: Queue,
+  starts: [TimedStart],
+  machine: Size,
+  resource: Resource,
+  minute: Int,
+) -> Int {
+  starts.sum(start => if start.machines.has(machine) {
+    held_by(queue, start.job, resource, minute - start.at)
+  } else {
+    0
+  })
 }
 
 fn play_out(now: Comparison, choice: Choice, minutes: Positive, max_steps: Int) -> Play {
-  var play = Play(now.gap.queue), plan = choice.plan_in(now), minute: Count = 0
+  claim if succeeds { result.queue == now.gap.queue }
+
+  var plan = choice.plan_in(now), play = Play(plan), minute: Count = 0
   loop {
+    invariant play.queue == now.gap.queue and play.minute <= minute <= minutes
+    invariant play.stands_as(plan.queue, minute)
+
     play.follow(plan, minute)
 
     // Without a reservation, every job that could ever run has started.
@@ -50,19 +112,30 @@ fn play_out(now: Comparison, choice: Choice, minutes: Positive, max_steps: Int) 
   }
 }
 
-fn Play.new(queue: Frozen<Queue>) -> Play {
-  Play { queue, waiting: List.filled_by(queue.waiting.size, job => Size(job)) }
+// Returns a play of the plan's queue, in which nothing has started yet.
+fn Play.new(plan: Plan) -> Play {
+  claim result.queue == plan.queue and result.minute == 0 and result.stands_as(plan.queue, 0)
+
+  proof running_jobs_fit(plan)
+  Play { queue: plan.queue, waiting: List.filled_by(plan.queue.waiting.size, job => Size(job)) }
 }
 
 // The queue as it would be saved at this minute, before any more jobs start.
 fn Play.queue_at(self, minute: Count) -> Queue {
+  proved require @minute <= minute
+  claim @stands_as(result, minute)
+
   var running = List<RunningJob>()
-  for job in @queue.running {
+  for at, job in @queue.running {
+    invariant holds_as_much(running, @queue, @queue.running[..at], [], minute)
+
     minutes_left = job.minutes_left - minute
     if minutes_left > 0 { running.push(RunningJob { ..job, minutes_left }) }
   }
 
-  for start in @starts {
+  for at, start in @starts {
+    invariant holds_as_much(running, @queue, @queue.running, @starts[..at], minute)
+
     job = @queue.waiting[start.job]
     minutes_left = start.at + job.time_limit - minute
     if minutes_left > 0 {
@@ -80,6 +153,9 @@ fn Play.queue_at(self, minute: Count) -> Queue {
 
 // Starts the jobs of a plan for the queue as it stands at this minute.
 fn Play.follow(edit self, plan: Plan, minute: Count) {
+  proved require @minute <= minute and @stands_as(plan.queue, minute)
+  claim @queue == old @queue and @minute == minute
+
   starts = plan.starts.map(start => TimedStart {
     job: @waiting[start.job],
     machines: start.machines,
@@ -87,11 +163,11 @@ fn Play.follow(edit self, plan: Plan, minute: Count) {
   })
 
   started = Set.of(starts.map(start => start.job))
-  self = Play {
-    ..self,
-    starts: @starts + starts,
-    waiting: @waiting.filter(job => not started.has(job)),
-  }
+  waiting = @waiting.filter(job => not started.has(job))
+  proof stays_within_machines(self, plan, starts, minute)
+  proof starts_once(self, plan, starts, minute)
+  proof rest_are_left(self, starts, started)
+  self = Play { ..self, starts: @starts + starts, minute, waiting }
 }
 
 // How long it is until a job ends. One does at the reserved start, or that could have been sooner.
