@@ -1,7 +1,10 @@
 // Checks that the old scheduler was fair to the oldest job. A Plan only checks that things fit.
-import ./plan { Plan }
-import ./promises { Resource, unused }
-import ./queue { Queue }
+import ./placements { counted_once }
+import ./plan { Plan, never_overbooked }
+import ./promises { Resource, is_complete, share, started_load, unused }
+import ./queue { Queue, Reservation, Start }
+
+part proofs/dates
 
 // `gap` has the reservation and the jobs that start in turn, and no fillers.
 pub spec fn is_fair(gap: Plan) -> Bool { is_in_turn(gap) and is_earliest(gap) }
@@ -31,10 +34,15 @@ spec fn is_earliest(gap: Plan) -> Bool {
 }
 
 spec fn machines_ready(gap: Plan, job: Size, minute: Int) -> Int {
-  waiting = gap.queue.waiting.get(job) else return 0
-  range_list(0, gap.queue.machines.size).count(machine => {
-    unused(gap.queue, gap.starts, none, machine, :cores, minute) >= waiting.need.cores
-      and unused(gap.queue, gap.starts, none, machine, :memory, minute) >= waiting.need.memory
+  ready_beside(gap.queue, gap.starts, job, minute)
+}
+
+// How many machines have room for the job at this minute, beside the running jobs and these starts.
+pub spec fn ready_beside(queue: Queue, starts: [Start], job: Size, minute: Int) -> Int {
+  waiting = queue.waiting.get(job) else return 0
+  range_list(0, queue.machines.size).count(machine => {
+    unused(queue, starts, none, machine, :cores, minute) >= waiting.need.cores
+      and unused(queue, starts, none, machine, :memory, minute) >= waiting.need.memory
   })
 }
 

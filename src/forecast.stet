@@ -1,13 +1,16 @@
 // Plays a queue forward under each choice, supposing that no jobs arrive and each uses its whole
 // limit. Here a time is a number of minutes from when the queue was saved.
 import ./comparison { Comparison, compare }
+import ./fairness {
+  could_ever_run, due_job_is_served, is_due, is_fair, ready_beside, reserved_job_is_due,
+}
 import ./plan { Plan, never_overbooked }
 import ./promises {
   Resource, held_by, is_complete, load_only_falls, running_load, share, started_load, unused,
 }
 import ./queue { Count, Positive, Queue, Reservation, RunningJob, Start }
 
-part proofs/playing
+part proofs/playing, proofs/reserving
 
 pub data Forecast { minutes: Positive, first_fit: Play, chosen: Play }
 
@@ -15,6 +18,10 @@ pub data Forecast { minutes: Positive, first_fit: Play, chosen: Play }
 pub fn forecast(now: Comparison, minutes: Positive, max_steps: Int) -> Forecast {
   claim if succeeds {
     result.first_fit.queue == now.gap.queue and result.chosen.queue == now.gap.queue
+  }
+
+  claim if succeeds {
+    result.first_fit.keeps_promises(now, minutes) and result.chosen.keeps_promises(now, minutes)
   }
 
   Forecast {
@@ -36,12 +43,16 @@ fn Choice.plan_in(self, comparison: Comparison) -> Plan {
 // `job` is a position in the saved queue's list of waiting jobs.
 pub data TimedStart { job: Size, machines: List<Size>, at: Count }
 
+// A reserved start, in the same terms.
+data Promise { job: Size, at: Size }
+
 pub type Play {
   pub readonly queue: Frozen<Queue>,  // As it was saved.
   pub readonly starts: List<TimedStart> = [],
   pub readonly idle_core_minutes: i128 = 0,  // While a job that could run was waiting.
-  minute: Count = 0,                         // The last at which jobs had a chance to start.
-  waiting: List<Size>,                       // The jobs that haven't started, oldest first.
+  minute: Count = 0,  // The last at which jobs had a chance to start.
+  promises: ProofOnly<List<Promise>> = proof_only([]),  // One for each plan's reservation.
+  waiting: List<Size>,  // The jobs that haven't started, oldest first.
 }
   // **Rule 9.** No machine is promised more than it has, at any minute, and no job starts twice.
   claim is_never_overbooked(@queue, @starts)
@@ -51,6 +62,24 @@ pub type Play {
   }
 
   claim are_left(@waiting, @queue, @starts)
+  claim every promise in @promises { is_on_course(promise, @queue, @starts, @minute) }
+
+// **Rule 8.** A job that's given a reserved start, now or later, starts at that very minute. If
+// that's beyond the forecast, it doesn't start.
+spec fn Play.keeps_promises(self, now: Comparison, minutes: Int) -> Bool {
+  @has_promised(now.gap.reservation) and every promise in @promises {
+    if promise.at <= minutes {
+      @starts.any(start => start.job == promise.job and start.at == promise.at)
+    } else {
+      not @starts.any(start => start.job == promise.job)
+    }
+  }
+}
+
+spec fn Play.has_promised(self, reservation: Reservation?) -> Bool {
+  reserved = reservation else return true
+  @promises.any(promise => promise.job == reserved.job and promise.at == reserved.at)
+}
 
 spec fn is_never_overbooked(queue: Queue, starts: [TimedStart]) -> Bool {
   every machine in 0..queue.machines.size {
@@ -92,14 +121,21 @@ spec fn timed_load(
 }
 
 fn play_out(now: Comparison, choice: Choice, minutes: Positive, max_steps: Int) -> Play {
-  claim if succeeds { result.queue == now.gap.queue }
+  claim if succeeds {
+    result.queue == now.gap.queue and result.keeps_promises(now, minutes)
+  }
 
   var plan = choice.plan_in(now), play = Play(plan), minute: Count = 0
+  spec var gap = now.gap
   loop {
     invariant play.queue == now.gap.queue and play.minute <= minute <= minutes
-    invariant play.stands_as(plan.queue, minute)
+    invariant play.stands_as(plan.queue, minute) and play.skips_no_promise(minute)
+    invariant is_fair(gap) and plan.builds_on(gap)
+    invariant play.has_promised(now.gap.reservation)
+      or (minute == 0 and play.is_new() and plan.reservation == now.gap.reservation)
 
-    play.follow(plan, minute)
+    play.follow(plan, minute, proof_only(gap))
+    prove play.has_promised(now.gap.reservation)
 
     // Without a reservation, every job that could ever run has started.
     reserved = plan.reservation else return play
@@ -108,13 +144,16 @@ fn play_out(now: Comparison, choice: Choice, minutes: Positive, max_steps: Int) 
     if next > minutes { return play }
 
     minute = next
-    plan = choice.plan_in(compare(play.queue_at(minute), max_steps))
+    comparison = compare(play.queue_at(minute), max_steps)
+    plan = choice.plan_in(comparison)
+    spec gap = comparison.gap
   }
 }
 
 // Returns a play of the plan's queue, in which nothing has started yet.
 fn Play.new(plan: Plan) -> Play {
   claim result.queue == plan.queue and result.minute == 0 and result.stands_as(plan.queue, 0)
+  claim result.is_new()
 
   proof running_jobs_fit(plan)
   Play { queue: plan.queue, waiting: List.filled_by(plan.queue.waiting.size, job => Size(job)) }
@@ -152,9 +191,14 @@ fn Play.queue_at(self, minute: Count) -> Queue {
 }
 
 // Starts the jobs of a plan for the queue as it stands at this minute.
-fn Play.follow(edit self, plan: Plan, minute: Count) {
-  proved require @minute <= minute and @stands_as(plan.queue, minute)
+fn Play.follow(edit self, plan: Plan, minute: Count, gap: ProofOnly<Plan>) {
+  proved require @minute <= minute and @stands_as(plan.queue, minute) and @skips_no_promise(minute)
+  proved require is_fair(gap) and plan.builds_on(gap)
   claim @queue == old @queue and @minute == minute
+  claim @promises == old @promises + promises_of(plan, old @waiting, minute)
+  claim every promise in @promises {
+    promise.at <= minute or promise.at == minute + (plan.reservation?.at else 0)
+  }
 
   starts = plan.starts.map(start => TimedStart {
     job: @waiting[start.job],
@@ -167,11 +211,15 @@ fn Play.follow(edit self, plan: Plan, minute: Count) {
   proof stays_within_machines(self, plan, starts, minute)
   proof starts_once(self, plan, starts, minute)
   proof rest_are_left(self, starts, started)
-  self = Play { ..self, starts: @starts + starts, minute, waiting }
+  proof stays_on_course(self, gap, plan, starts, minute)
+  spec promises = @promises + promises_of(plan, @waiting, minute)
+  self = Play { ..self, starts: @starts + starts, minute, promises: proof_only(promises), waiting }
 }
 
 // How long it is until a job ends. One does at the reserved start, or that could have been sooner.
 fn next_end(plan: Plan, reserved: Reservation) -> Positive {
+  claim result <= reserved.at
+
   var soonest = reserved.at
   for job in plan.queue.running { soonest = min(soonest, job.minutes_left) }
   for start in plan.starts {
