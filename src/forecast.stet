@@ -129,10 +129,14 @@ fn play_out(now: Comparison, choice: Choice, minutes: Positive, max_steps: Int) 
   spec var gap = now.gap
   loop {
     invariant play.queue == now.gap.queue and play.minute <= minute <= minutes
-    invariant play.stands_as(plan.queue, minute) and play.skips_no_promise(minute)
-    invariant is_fair(gap) and plan.builds_on(gap)
     invariant play.has_promised(now.gap.reservation)
       or (minute == 0 and play.is_new() and plan.reservation == now.gap.reservation)
+
+    // The plan is a fair one for the queue as it stands, and no reserved start has gone by.
+    invariant is_fair(gap)
+      and plan.builds_on(gap)
+      and play.stands_as(plan.queue, minute)
+      and play.skips_no_promise(minute)
 
     play.follow(plan, minute, proof_only(gap))
     prove play.has_promised(now.gap.reservation)

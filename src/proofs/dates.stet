@@ -21,16 +21,12 @@ proof fn are_enough(queue: Queue, starts: [Start], job: Size, machines: [Size], 
 
   numbers = machines.map(machine => Int(machine))
   counted_once(numbers, queue.machines.size)
-  prove every machine in 0..queue.machines.size { numbers.has(machine) == machines.has(machine) }
-  prove range_list(0, queue.machines.size).count(at => numbers.has(at))
-    <= ready_beside(queue, starts, job, minute)
 }
 
 proof fn fewer_are_ready(queue: Queue, first: [Start], starts: [Start], job: Size, minute: Int) {
   require first.size <= starts.size, starts[..first.size] == first
   claim ready_beside(queue, starts, job, minute) <= ready_beside(queue, first, job, minute)
 
-  prove starts == first + starts[first.size..]
   prove every machine in 0..queue.machines.size {
     every resource: Resource {
       started_load(queue, first, machine, resource, minute)
@@ -45,35 +41,17 @@ pub proof fn ready_job_could_run(queue: Queue, job: Size, minute: Int) {
     could_ever_run(queue, job)
   }
 
-  need = queue.waiting[job].need
   prove every machine in 0..queue.machines.size {
     unused(queue, [], none, machine, :cores, minute) <= queue.machines[machine].capacity.cores
       and unused(queue, [], none, machine, :memory, minute)
         <= queue.machines[machine].capacity.memory
   }
-
-  prove ready_beside(queue, [], job, minute)
-    <= range_list(0, queue.machines.size).count(machine => {
-      queue.machines[machine].capacity.cores >= need.cores
-        and queue.machines[machine].capacity.memory >= need.memory
-    })
 }
 
 proof fn started_job_was_ready(plan: Plan, start: Start) {
   require plan.starts.has(start)
   claim ready_beside(plan.queue, [], start.job, 0) >= plan.queue.waiting[start.job].machine_count
   claim could_ever_run(plan.queue, start.job)
-
-  prove every machine in start.machines {
-    every resource: Resource {
-      unused(plan.queue, [], none, machine, resource, 0)
-        >= share(plan.queue.waiting[start.job].need, resource)
-    }
-  } by {
-    never_overbooked(plan, machine, resource, 0)
-    prove started_load(plan.queue, plan.starts, machine, resource, 0)
-      >= share(plan.queue.waiting[start.job].need, resource)
-  }
 
   are_enough(plan.queue, [], start.job, start.machines, 0)
   ready_job_could_run(plan.queue, start.job, 0)
@@ -86,15 +64,6 @@ proof fn reserved_job_is_ready(plan: Plan, reserved: Reservation) {
   claim ready_beside(plan.queue, [], reserved.job, reserved.at)
     >= plan.queue.waiting[reserved.job].machine_count
   claim could_ever_run(plan.queue, reserved.job)
-
-  prove every machine in reserved.machines {
-    every resource: Resource {
-      unused(plan.queue, plan.starts, none, machine, resource, reserved.at)
-        >= share(plan.queue.waiting[reserved.job].need, resource)
-    }
-  } by {
-    never_overbooked(plan, machine, resource, reserved.at)
-  }
 
   are_enough(plan.queue, plan.starts, reserved.job, reserved.machines, reserved.at)
   fewer_are_ready(plan.queue, [], plan.starts, reserved.job, reserved.at)
@@ -133,13 +102,11 @@ pub proof fn due_job_is_served(gap: Plan, plan: Plan, job: Size, at: Size) {
 
   if gap.reservation is some(reserved) {
     reserved_job_is_ready(gap, reserved)
-    prove reserved.job >= job
-    prove if reserved.job == job { gap.starts.size == 0 }
-    prove if reserved.job == job { reserved.at >= at }
+
+    // No older job could run, so none is reserved, and none starts in turn to take the room.
+    prove reserved.job > job or (reserved.job == job and gap.starts.size == 0)
     prove if reserved.job == job {
       machines_ready(gap, job, at) == ready_beside(plan.queue, [], job, at)
     }
-
-    prove if reserved.job == job { reserved.at == at }
   }
 }

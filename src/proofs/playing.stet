@@ -68,7 +68,6 @@ proof fn running_jobs_fit(plan: Plan) {
     }
   } by {
     never_overbooked(plan, machine, resource, 0)
-    load_only_falls(plan.queue, plan.starts, machine, resource, 0, max(minute, 0))
   }
 }
 
@@ -100,19 +99,6 @@ proof fn loads_agree(
   }
 }
 
-proof fn running_agrees(
-  play: Play,
-  queue: Queue,
-  now: Count,
-  machine: Size,
-  resource: Resource,
-  minute: Int,
-) {
-  require play.stands_as(queue, now), now <= minute
-  claim unused(queue, [], none, machine, resource, minute - now)
-    == unused_in_play(play.queue, play.starts, machine, resource, minute)
-}
-
 proof fn unused_agrees(
   play: Play,
   queue: Queue,
@@ -132,14 +118,6 @@ proof fn unused_agrees(
     }
 
   loads_agree(play, queue, starts, from, now, machine, resource, minute)
-  prove timed_load(play.queue, play.starts + starts, machine, resource, minute)
-    == timed_load(play.queue, play.starts, machine, resource, minute)
-      + timed_load(play.queue, starts, machine, resource, minute)
-  prove if minute < now {
-    started_load(queue, from, machine, resource, minute - now) == 0
-  }
-
-  running_agrees(play, queue, now, machine, resource, max(minute, now))
 }
 
 proof fn plan_fits(plan: Plan, machine: Size, resource: Resource, minute: Int) {
@@ -149,7 +127,6 @@ proof fn plan_fits(plan: Plan, machine: Size, resource: Resource, minute: Int) {
   }
 
   never_overbooked(plan, machine, resource, 0)
-  load_only_falls(plan.queue, plan.starts, machine, resource, 0, max(minute, 0))
 }
 
 proof fn stays_within_machines(play: Play, plan: Plan, starts: [TimedStart], now: Count) {
@@ -190,16 +167,7 @@ proof fn starts_once(play: Play, plan: Plan, starts: [TimedStart], now: Count) {
   prove every start in starts { play.waiting.has(start.job) }
 }
 
-proof fn still_rising(jobs: [Size], started: Set<Size>) {
-  require is_rising(jobs)
-  claim is_rising(jobs.filter(job => not started.has(job)))
-
-  if jobs.size > 0 { still_rising(jobs[..jobs.size - 1], started) }
-}
-
 proof fn rest_are_left(play: Play, starts: [TimedStart], started: Set<Size>) {
   require every job: Size { started.has(job) == starts.any(start => start.job == job) }
   claim are_left(play.waiting.filter(job => not started.has(job)), play.queue, play.starts + starts)
-
-  still_rising(play.waiting, started)
 }

@@ -73,8 +73,6 @@ proof fn ready_agrees(
   } by {
     unused_agrees(play, queue, starts, from, now, machine, resource, minute)
   }
-
-  prove play.queue.waiting.get(play.waiting[job]) == queue.waiting[job]
 }
 
 proof fn due_agrees(
@@ -91,27 +89,17 @@ proof fn due_agrees(
   claim falls_due(promise, play.queue, play.starts + starts, now)
     == is_due(queue, from, job, promise.at - now)
 
-  prove play.queue.waiting.get(promise.job) == queue.waiting[job]
   prove every minute in now..=promise.at {
     ready_in_play(play.queue, play.starts + starts, promise.job, minute)
       == ready_beside(queue, from, job, minute - now)
   } by {
     ready_agrees(play, queue, starts, from, now, job, minute)
   }
-
-  prove every later in 0..promise.at - now {
-    ready_in_play(play.queue, play.starts + starts, promise.job, now + later)
-      == ready_beside(queue, from, job, later)
-  } by {
-    ready_agrees(play, queue, starts, from, now, job, now + later)
-  }
 }
 
 proof fn could_run_agrees(play: Play, queue: Queue, now: Count, job: Size) {
   require play.stands_as(queue, now), job < play.waiting.size
   claim could_ever_run(queue, job) == could_ever_run(play.queue, play.waiting[job])
-
-  prove play.queue.waiting.get(play.waiting[job]) == queue.waiting[job]
 }
 
 proof fn new_promise_is_on_course(
@@ -130,16 +118,12 @@ proof fn new_promise_is_on_course(
 
   reserved_job_is_due(gap, plan, reserved)
   due_agrees(play, plan.queue, starts, plan.starts, now, reserved.job, promise)
-  prove plan.starts.all(start => start.job != reserved.job)
-  prove starts.all(start => start.job != promise.job)
   prove play.waiting.has(promise.job)
   prove not (play.starts + starts).any(start => start.job == promise.job)
   prove every at in 0..reserved.job {
     if could_ever_run(play.queue, play.waiting[at]) {
       starts.any(start => start.job == play.waiting[at])
     }
-  } by {
-    could_run_agrees(play, plan.queue, now, at)
   }
 
   prove is_first_in_line(play.queue, play.starts + starts, promise.job)
@@ -167,11 +151,9 @@ proof fn promise_is_served(
   prove play.waiting.has(promise.job)
 
   job = play.waiting.find(promise.job) else return
-  prove falls_due(promise, play.queue, play.starts + [], now)
   due_agrees(play, plan.queue, [], [], now, job, promise)
   prove every older in 0..job { not could_ever_run(plan.queue, older) } by {
     could_run_agrees(play, plan.queue, now, older)
-    prove play.waiting.has(play.waiting[older]) and play.waiting[older] < promise.job
   }
 
   due_job_is_served(gap, plan, job, promise.at - now)
