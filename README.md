@@ -1,5 +1,5 @@
 # idle-nodes
-Chooses the set of small jobs (*fillers*) to run while a large one waits for its reserved start. For each saved queue it shows the old C scheduler's first-that-fits choice beside the new one, and says why every other job has to wait. It only reads the queues, and starts nothing.
+Chooses the set of small jobs (*fillers*) to run while a large one waits for its reserved start. For each saved queue it shows the old C scheduler's first-that-fits choice beside the new one, and says why every other job has to wait. It can also forecast when each will start. It only reads the queues, and starts nothing.
 
     stet build -o tmp/idle-nodes      # needs a C compiler; keep idle-nodes.foreign beside the program
     tmp/idle-nodes examples/friday.json
@@ -35,6 +35,37 @@ That prints the file's name, and then:
 
 Name as many queues as you like. It exits with 1 if any couldn't be reported on, 2 for a wrong command line, and 3 if output was lost.
 
+## When each job will start
+`--forecast MINUTES` (1 to 2,147,483,647) plays each queue forward twice, once under each choice. With `--forecast 1440`, the report above is followed by:
+
+    Forecast for 24h, if no jobs arrive and each uses its whole limit:
+      genome  old in 1h 30m   new in 1h 30m   on n1, n2 after climate, fold
+      mesh    old now         new in 10h      on n3 after survey
+      fold    old now         new now         on n1
+      fluid   old in 13h 30m  new now         on n2, n3
+      render  old now         new in 45m      on n3 after fluid
+      align   old in 1h       new now         on n2
+      stats   old in 4h       new in 4h 45m   on n3 after render
+      graph   old in 13h 30m  new in 13h 30m  on n1 after genome
+      cosmos  old never       new never
+
+    Old choice: 8 jobs started, 8,640 core-minutes idle while jobs wait
+    New choice: 8 jobs started, 7,920 core-minutes idle while jobs wait
+    The new choice starts 2 jobs sooner and 3 jobs later.
+
+**Jobs that end early or arrive later will change the times.** `never` means that a job can never run here, and `later` that it doesn't start within the forecast. The last column is for the new choice, and `after` names the jobs that end on those machines in that minute.
+
+The two plays part ways, and each choice only looks at its own minute, so the new one may come out worse. After minute 0 the search has a hundredth of the effort. A day's forecast takes 2 to 7 seconds for generated queues of 200 machines and 1,000 jobs, and about 75 seconds for 2,000 machines and 20,000 jobs.
+
+## One job
+`--job NAME` prints one of these in place of each report, by the new choice:
+
+    fluid starts now on n2, n3.
+    mesh waits. Other fillers got the room. No machine has 10 cores free.
+    climate is running, with 1h 30m left.
+
+With `--forecast`, a job that isn't running also gets its row of the forecast. A queue that has no such job gets an error, and the exit code is 1. For a name that begins with a dash, write `--job=NAME`.
+
 ## A saved queue
     {
       "machines": [{"name": "n1", "cores": 32, "memory_mb": 131072}],
@@ -60,13 +91,18 @@ The best set is the one that leaves the fewest cores idle. Finding it is a knaps
 - No more jobs fit beside the new choice. Each job that's left gets a reason, and that reason is true. Other fillers are blamed exactly when the job would have fitted the gap alone, and one of them is then on a machine that had room for it.
 - A choice is only called the best possible if no other leaves fewer cores idle. When the search reaches its limit, no other choice uses more cores than "up to N more" allows, and N is at most what's idle. This holds for any queue and any effort.
 
+**Proved** of both plays of a forecast:
+- A job that's given a reserved start, at minute 0 or later, starts at that very minute. If that's beyond the forecast, it doesn't start within it.
+- At no minute is a machine promised more cores or memory than it has.
+- No job starts twice, and each gets as many different machines as it asked for.
+
 **Where the proofs stop.**
 - They begin with the queue as it was read, with its oldest job first, and end with the values that the report puts into words.
 - The reservation, and the jobs that start in turn, stay on the machines that the old scheduler gave them. The earliest start, "could delay" and "No choice could do better" all take those machines as given. Other machines might allow a sooner start, or fewer idle cores.
 - Idle cores are counted now. The new choice may leave more idle a minute later.
 - They don't say that a report is always produced. A panic or an error would break none of them.
 
-**Checked on every run.** Nothing is proved of the C code, or of the starts that the search proposes. Each start is checked for fitting, and the C code's answer for fairness to the oldest job. Those checks are what's proved. If one fails, the queue gets an error in place of a report (a panic, if it was the search's). The C code runs in a sandbox. If it crashes, or answers with a number out of range, that's a panic too. A panic exits with 101, and the queues after that one get no report.
+**Checked on every run.** Nothing is proved of the C code, or of the starts that the search proposes. Each start is checked for fitting, and the C code's answer for fairness to the oldest job, at each minute that a forecast plays too. Those checks are what's proved. If one fails, the queue gets an error in place of a report (a panic, if it was the search's). The C code runs in a sandbox. If it crashes, or answers with a number out of range, that's a panic too. A panic exits with 101, and the queues after that one get no report.
 
 **Only tested:**
 - That the C code's answers pass those checks, and that its fillers are the first that fit. It's compared with a minute-by-minute model.
@@ -74,6 +110,9 @@ The best set is the one that leaves the fewest cores idle. Finding it is a knaps
 - Which reason is given when several are true, such as that a job which can never run is told so.
 - That of jobs that are alike, the oldest start first, and that the largest numbers don't overflow.
 - Reading a queue, putting its jobs in order of age, and wording the report. test/large.py checks each line of the printed text against the saved queue, for one large queue and 60 small ones.
+- That a forecast starts just what the report would, at each minute in which a job ends, and its idle core-minutes, `after`, `never`, and counts of sooner and later. The plays are compared with a minute-by-minute model, and test/forecast.py rebuilds the printed forecast from the program's own reports.
+- That looking further ahead never changes a start that a shorter forecast gave.
+- Finding one job, and wording its answer.
 
 ## Where things are
 | | |
@@ -84,4 +123,6 @@ The best set is the one that leaves the fewest cores idle. Finding it is a knaps
 | src/fillers, packing, repacking, swapping, ceiling | The search |
 | src/placements, src/proofs/ | Why no set beats the search's limit. Repacking and swapping have no proofs, so they can be tuned freely. |
 | src/comparison, reasons | Both choices, and why a job waits |
-| src/queue_file, report, main | Input and output |
+| src/forecast | Playing a queue forward. src/proofs/playing, reserving and dates say why it keeps its rules. |
+| src/queue_file, report, forecast_report, main | Input and output |
+| src/cases/ | Queues for src/main.tests, and what their forecasts have to print |
