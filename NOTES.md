@@ -1,10 +1,11 @@
 # Notes
 
 ## Open questions
-None.
+- **May a favor leave more cores idle than the old choice?** The ticket for `--favor` sets no limit, but SPEC.md says that the new choice never does (rule 3). The rule is kept: such a job isn't favored, and the report is as it is without the option. Should the report say that the favor was turned down?
+- **What should the report say when a favor costs cores?** "No choice could do better" would break rule 6, and "The search reached its limit" may be untrue. So if the choice without the favor was the best possible, it says "Without the favor, another choice might use up to 2 more cores."
 
 ## Rules that always hold
-1. No filler pushes back the reserved start, provided that jobs keep to their time limits.
+1. No filler, favored or not, pushes back the reserved start, provided that jobs keep to their time limits.
 2. No machine is promised more cores or memory than it has.
 3. On the same queue, the new choice never leaves more cores idle than the old one.
 4. A job starts at most once, and gets all the machines, cores and memory that it asked for.
@@ -14,6 +15,7 @@ None.
 8. In either play of a forecast, a job that's given a reserved start, now or later, starts at that very minute.
 9. At no minute of either play is a machine promised more than it has, and no job starts twice.
 10. Looking further ahead never changes a start that a shorter forecast gave.
+11. Favoring a job changes nothing about the old choice or the old play, nor the reservation and the jobs that start in turn now.
 
 ## Other rules
 - The old scheduler is the stand-in in legacy/, which was written from the spec's description. If it crashes, or reserves minute 0, the whole run stops, and not just that queue.
@@ -25,8 +27,8 @@ None.
 - A filler may end in the very minute of the reserved start. A longer one may only use what the reserved job leaves over.
 - If the old scheduler's answer breaks rule 1, 2, 4 or 7, the queue gets an error in place of a report. Which machines it picks is up to it.
 - Only one job has a reservation. Fillers may delay the jobs behind it.
-- The old choice stands unless another leaves fewer cores idle.
-- Of jobs that ask for the same machines, cores and memory, and end on the same side of the reserved start, the oldest start first.
+- The old choice stands unless another leaves fewer cores idle, or leaves as many and starts a favored job that the old one doesn't.
+- Of jobs that ask for the same machines, cores and memory, and end on the same side of the reserved start, a favored one starts first, and then the oldest.
 - The same queue and effort always give the same report.
 - A wait's reason is about the room that the new choice leaves. It begins "Other fillers got the room" if the job would have fitted the gap alone.
 - Numbers are whole, and at most 2,147,483,647, since the C code uses ints. Cores, limits and minutes left are at least 1, so a job that's at or past its limit has to be saved with 1 minute left.
@@ -40,3 +42,10 @@ None.
 - Idle core-minutes count from 0 to the forecast's end, only while some job that could run is waiting. They're exact, however large.
 - For sooner and later, `later` comes after every time. A job that's `later` in both plays counts as neither.
 - `--job` answers for a running job from the saved queue alone, without asking the old scheduler.
+
+## Favoring a job
+- Only a job that would be told "Other fillers got the room" is favored. The fillers are then chosen again with it among them, on any machines, by a second search with the same effort.
+- If that search finds no set that leaves as few cores idle as the old choice, the job waits as it would have. A job that the old choice starts is never turned down.
+- "No choice could do better" and "up to N more cores" are about every choice, with the favored job or without it.
+- The new play tries the favor at each of its minutes until the job starts. Rule 3 is then judged against the old choice for the new play's own queue at that minute.
+- A queue without the favored job gets an error, even if `--job` names a running one. If it has neither job, the error names both.
