@@ -6,7 +6,7 @@ import ./placements {
   Measure, Placement, Rival, are_among, cores_used, fit_in, is_ceiling, load, needs_as_many_rooms,
   space, stays_under, total_by_machine,
 }
-import ./plan { Plan, idle_in }
+import ./plan { Plan, Room, idle_in }
 import ./promises { started_load }
 import ./queue { Amount, Start }
 import ./repacking
@@ -25,23 +25,8 @@ pub fn propose(gap: Plan, first_fit: [Start], max_steps: Int) -> Proposal {
 
   candidates = candidates_for(gap)
   supplies = candidates.map(group => Supply { shape: group.shape, count: group.jobs.size })
-
-  var steps = max_steps / 2
-  var best = repacking.improve(gap.rooms, supplies, as_fillers(first_fit, candidates), edit steps)
-  cores = best.sum(filler => supplies[filler.supply].shape.cores())
-  var most_cores = ceiling.most_cores(gap.rooms, supplies, max_steps / 4)
-
-  // A search of the whole cluster settles it, if that can finish.
-  if cores < most_cores {
-    steps += max_steps / 8
-    outcome = packing.pack(gap.rooms, supplies, cores, edit steps)
-    if outcome.fillers is some(better) { best = better }
-    if outcome.is_finished { most_cores = outcome.cores }
-  }
-
-  // If it couldn't finish, it may have spent all its steps on where to put one wide job.
-  steps = max_steps / 8
-  best = swapping.improve(gap.rooms, supplies, best, most_cores, edit steps)
+  (best, most_cores) =
+    search(gap.rooms, supplies, as_fillers(first_fit, candidates), max_steps, needs_first: false)
 
   prove every plan: Plan {
     if plan.builds_on(gap) { idle_in(gap.rooms) - most_cores <= idle_in(plan.rooms) }
@@ -50,6 +35,41 @@ pub fn propose(gap: Plan, first_fit: [Start], max_steps: Int) -> Proposal {
   }
 
   Proposal { fillers: oldest_jobs(best, candidates), fewest_idle: gap.idle_cores() - most_cores }
+}
+
+// Returns the best set that it finds, beginning with `guess`, and the most cores that any could
+// use. If it `needs_first`, only the sets that have a job of the first supply count.
+fn search(
+  rooms: [Room],
+  supplies: [Supply],
+  guess: [Filler],
+  max_steps: Int,
+  needs_first: Bool,
+) -> (List<Filler>, Int) {
+  claim if not needs_first {
+    is_ceiling(rooms, supplies, result.1) and result.1 <= idle_in(rooms)
+  }
+
+  var steps = max_steps / 2
+  var best = repacking.improve(rooms, supplies, guess, edit steps, needs_first)
+  cores = cores_of(best, supplies)
+  var most_cores = ceiling.most_cores(rooms, supplies, max_steps / 4)
+
+  // A search of the whole cluster settles it, if that can finish.
+  if cores < most_cores {
+    steps += max_steps / 8
+    outcome = packing.pack(rooms, supplies, cores, edit steps, needs_first)
+    if outcome.fillers is some(better) { best = better }
+    if outcome.is_finished { most_cores = outcome.cores }
+  }
+
+  // If it couldn't finish, it may have spent all its steps on where to put one wide job.
+  steps = max_steps / 8
+  (swapping.improve(rooms, supplies, best, most_cores, edit steps, needs_first), most_cores)
+}
+
+fn cores_of(fillers: [Filler], supplies: [Supply]) -> Int {
+  fillers.sum(filler => supplies[filler.supply].shape.cores())
 }
 
 // The waiting jobs of one shape, oldest first.

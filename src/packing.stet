@@ -29,14 +29,24 @@ pub data Outcome {
 }
 
 // Looks for a set that uses more than `to_beat` cores, and uses up a step for each room that it
-// looks at. It tries the supplies in the order given.
-pub fn pack(rooms: [Room], supplies: [Supply], to_beat: Int, edit steps: Int) -> Outcome {
-  // A search that finishes has missed no better set.
-  claim if result.is_finished and to_beat >= 0 { is_ceiling(rooms, supplies, result.cores) }
+// looks at. It tries the supplies in the order given. If it `needs_first`, it only tries the sets
+// that have a job of the first supply.
+pub fn pack(
+  rooms: [Room],
+  supplies: [Supply],
+  to_beat: Int,
+  edit steps: Int,
+  needs_first: Bool = false,
+) -> Outcome {
+  // A search of every set that finishes has missed no better one.
+  claim if result.is_finished and to_beat >= 0 and not needs_first {
+    is_ceiling(rooms, supplies, result.cores)
+  }
+
   claim to_beat <= result.cores <= max(to_beat, idle_in(rooms))
 
   var search = Search(rooms, supplies, to_beat, steps)
-  is_finished = search.run()
+  is_finished = search.run(needs_first)
   steps = search.steps
   fillers = search.best.map(pieces => search.fillers_of(pieces))
   Outcome { fillers, cores: search.best_cores, is_finished }
@@ -158,10 +168,10 @@ fn Rest.usable_cores(self, amount: Amount) -> Int {
 }
 
 // Returns false if the steps ran out.
-fn Search.run(edit self) -> Bool {
+fn Search.run(edit self, needs_first: Bool) -> Bool {
   proved require @is_on_path() and @pieces.is_empty()
   proved require @root.cores == 0 and @root.first == Piece { kind: 0, room: 0 }
-  claim if result { is_settled(old @root, @bar()) }
+  claim if result and not needs_first { is_settled(old @root, @bar()) }
   claim old @best_cores <= @best_cores <= max(old @best_cores, old @root.idle)
 
   var from = Piece { kind: 0, room: 0 }, tried: Room? = none
@@ -170,6 +180,8 @@ fn Search.run(edit self) -> Bool {
     invariant @root == old @root and @is_on_path() and may_resume(@node(), from, tried, @bar())
 
     if @next_piece(from, tried) is some(piece) {
+      // The sets that have a job of the first supply come before all the others.
+      if needs_first and @pieces.is_empty() and @kinds[piece.kind].supply != 0 { return true }
       from = @place(piece)
       tried = none
     } else {

@@ -19,15 +19,23 @@ fn packed(
   supplies: [Supply],
   to_beat: Int = 0,
   max_steps: Int = 10_000_000,
+  needs_first: Bool = false,
 ) -> Outcome {
   var steps = max_steps
-  pack(rooms, supplies, to_beat, edit steps)
+  pack(rooms, supplies, to_beat, edit steps, needs_first)
 }
 
 test "two smaller jobs beat the first that fits" {
   pair = Filler { supply: 1, machines: [0] }
   expect packed([room(8, 8)], [supply(5, 1), supply(4, 1, count: 3)])
     == Outcome { fillers: [pair, pair], cores: 8, is_finished: true }
+}
+
+test "a job that's needed stays in the set, even if that costs a core" {
+  supplies = [supply(5, 1), supply(6, 1), supply(4, 1, count: 2), supply(2, 1)]
+  rooms = [room(6, 8), room(8, 8)]
+  expect packed(rooms, supplies).cores == 14
+  expect packed(rooms, supplies, needs_first: true).cores == 13
 }
 
 test "a set that only ties isn't returned" {
@@ -61,10 +69,10 @@ fn deduct(edit rooms: List<[Int; 4]>, shape: Shape, machines: [Size]) -> Bool {
   machines.size == shape.machine_count and rooms.all(left => left.all(number => number >= 0))
 }
 
-// Tries every job on every subset of the machines.
-fn most_cores(rooms: List<[Int; 4]>, jobs: [Shape]) -> Int {
+// Tries every job on every subset of the machines. It's 0 if the first is needed, and doesn't fit.
+fn most_cores(rooms: List<[Int; 4]>, jobs: [Shape], needs_first: Bool = false) -> Int {
   job = jobs.first() else return 0
-  var most = most_cores(rooms, jobs[1..])
+  var most = if needs_first { 0 } else { most_cores(rooms, jobs[1..]) }
   for subset in 1..1 << rooms.size {
     machines = List.filled_by(rooms.size, at => Size(at)).filter(at => ((subset >> at) & 1) == 1)
     var left = copy rooms
@@ -77,6 +85,7 @@ fn most_cores(rooms: List<[Int; 4]>, jobs: [Shape]) -> Int {
 }
 
 test "it finds a set that fits, and is as good as the best of all" {
+  needs_first = each(false, true)
   var rng = random.new(1)
   for _ in 0..1_500 {
     // Rooms are often equal, since the search skips those.
@@ -96,10 +105,13 @@ test "it finds a set that fits, and is as good as the best of all" {
     var left: List<[Int; 4]> =
       rooms.map(each => [Int(each.now.cores), each.now.memory, each.later.cores, each.later.memory])
     jobs = supplies.flat_map(each => List.filled(each.count, each.shape))
-    outcome = packed(rooms, supplies)
-    expect outcome.is_finished and outcome.cores == most_cores(left, jobs)
+    outcome = packed(rooms, supplies, needs_first: needs_first)
+    lacks_first = needs_first and supplies.first()?.count == 0
+    expect outcome.is_finished
+      and outcome.cores == if lacks_first { 0 } else { most_cores(left, jobs, needs_first) }
 
     fillers = outcome.fillers else []
+    if needs_first and outcome.cores > 0 { expect fillers.any(filler => filler.supply == 0) }
     expect fillers.sum(filler => supplies[filler.supply].shape.cores()) == outcome.cores
     for filler in fillers {
       expect Set.of(filler.machines).size == filler.machines.size

@@ -10,14 +10,17 @@ const supplies_per_round = 40
 const steps_per_round = 10_000
 const fruitless_rounds_per_machine = 100
 
-// Returns fillers that use at least as many cores as the ones given, which have to fit.
+// Returns fillers that use at least as many cores as the ones given, which have to fit. If it
+// `needs_first`, they have a job of the first supply, as the ones given must.
 pub fn improve(
   rooms: [Room],
   supplies: [Supply],
   fillers: [Filler],
   edit steps: Int,
+  needs_first: Bool,
 ) -> List<Filler> {
-  var layout = Layout { rooms, unused: supplies, fillers: List.filled(rooms.size, []) }
+  needed: Supply? = if needs_first { supplies[0] } else { none }
+  var layout = Layout { rooms, unused: supplies, fillers: List.filled(rooms.size, []), needed }
   for filler in fillers { layout.add(filler) }
 
   // The seed is fixed, so that the same queue always gets the same report.
@@ -38,6 +41,7 @@ type Layout {
   rooms: List<Room>,
   unused: List<Supply>,
   fillers: List<List<Filler>>,  // Each is listed under the first of its machines.
+  needed: Supply?,              // The whole of the first supply, if that can't all go unused.
 }
 
 fn Layout.add(edit self, take filler: Filler) {
@@ -108,6 +112,7 @@ fn Layout.repack(edit self, group: Set<Size>, edit rng: random.Rng, edit steps: 
     offered.map(at => @unused[at]),
     before - 1,
     edit left,
+    needs_first: @unused[0] == @needed,
   )
   steps -= steps_per_round - left
 

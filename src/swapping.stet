@@ -18,13 +18,15 @@ const steps_to_place = 16
 const steps_to_order = 16
 
 // Returns fillers that use at least as many cores as the ones given, which have to fit. It stops if
-// they reach `most_cores`.
+// they reach `most_cores`. If it `needs_first`, they have a job of the first supply, as the ones
+// given must.
 pub fn improve(
   rooms: [Room],
   supplies: [Supply],
   fillers: [Filler],
   most_cores: Int,
   edit steps: Int,
+  needs_first: Bool,
 ) -> List<Filler> {
   if supplies.is_empty() { return fillers }
 
@@ -37,10 +39,11 @@ pub fn improve(
   while steps > 0 and best.cores < most_cores and fruitless < max_fruitless_rounds {
     var draft = copy empty
     draft.vary(best.fillers, edit rng, edit steps)
-    fruitless = if draft.cores > best.cores { 0 } else { fruitless + 1 }
+    is_allowed = not needs_first or draft.unused[0] != supplies[0]
+    fruitless = if is_allowed and draft.cores > best.cores { 0 } else { fruitless + 1 }
 
     // A tie is taken too, since it may be one swap away from a gain.
-    if draft.cores >= best.cores { best = draft }
+    if is_allowed and draft.cores >= best.cores { best = draft }
   }
 
   best.fillers

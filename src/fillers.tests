@@ -1,0 +1,22 @@
+fn supply(cores: Int, machine_count: Int, count: Size) -> Supply {
+  need = Amount { cores, memory: 1 }
+  Supply { shape: Shape { machine_count, need, outlasts_gap: false }, count }
+}
+
+// Every part of the search would gain by dropping the job of 5 cores.
+test "a job that's needed is never dropped, however soon the search stops" {
+  max_steps = each(0, 1_000, 30_000, 1_000_000)
+  (machine_count, width) = each((2, 1), (30, 1), (30, 20))
+  rooms = List.filled_by(machine_count, at => {
+    free = Amount { cores: 8, memory: 10 + at }
+    Room { now: free, later: free }
+  })
+
+  supplies = [supply(5, width, count: 2), supply(4, 1, count: 99)]
+  guess = Filler { supply: 0, machines: List.filled_by(width, at => Size(at)) }
+  (best, _) = search(rooms, supplies, [guess], max_steps, needs_first: true)
+  expect best.any(filler => filler.supply == 0)
+  if max_steps == 1_000_000 {
+    expect cores_of(best, supplies) == 8 * machine_count - 3 * width
+  }
+}
