@@ -9,7 +9,8 @@ pub type Comparison {
   pub readonly gap: Plan,  // The reservation and the jobs that start in turn, with no fillers.
   pub readonly first_fit: Plan,
   pub readonly chosen: Plan,
-  pub readonly fewest_idle: Int,  // No choice can leave fewer cores idle than this.
+  pub readonly fewest_idle: Int,      // No choice can leave fewer cores idle than this.
+  pub readonly favor: Favor? = none,  // None unless favoring a job changed the new choice.
 }
   // **Rule 7.** The oldest job that has to wait gets the earliest start that there is.
   claim is_fair(@gap)
@@ -20,10 +21,14 @@ pub type Comparison {
   // **Rule 3.** The new choice never leaves more cores idle.
   claim idle_in(@chosen.rooms) <= idle_in(@first_fit.rooms)
 
-  // When the report says that the old choice stands, every job keeps its place.
+  // If no cores are gained, every job keeps its place, unless that would keep a favored job out.
   claim if idle_in(@chosen.rooms) == idle_in(@first_fit.rooms) {
     @chosen.starts == @first_fit.starts
+      or (@favor is some(favor) and not has_start(@first_fit, favor.job))
   }
+
+  // A job that's said to be favored does start.
+  claim if @favor is some(favor) { has_start(@chosen, favor.job) }
 
   // **Rule 5.** No job waits when there is still room to start it.
   claim every job in 0..@chosen.queue.waiting.size { not @chosen.can_start(job) }
@@ -31,6 +36,13 @@ pub type Comparison {
   // **Rule 6.** No other choice of fillers leaves fewer cores idle than `fewest_idle`.
   claim @gap.leaves_at_least(@fewest_idle)
   claim 0 <= @fewest_idle <= idle_in(@chosen.rooms)
+
+pub data Favor {
+  job: Size,
+  cost: Int,  // How many more cores are idle than without it.
+}
+
+spec fn has_start(plan: Plan, job: Size) -> Bool { plan.starts.any(start => start.job == job) }
 
 // No job that could run is left waiting, in either choice, unless the reserved start is its own or
 // an older job's. So there's always a start for rule 1 to protect, and it's the right one.
@@ -50,10 +62,13 @@ pub table OldSchedulerFault | message: Str {
   filler                    | "one of its fillers doesn't fit, or would delay the reserved start"
 }
 
-pub fn compare(queue: Queue, max_steps: Int) -> Comparison {
+// `favored` is a position in the queue's list of waiting jobs.
+pub fn compare(queue: Queue, max_steps: Int, favored: Size? = none) -> Comparison {
   claim if succeeds { result.gap.queue.value == queue }
 
-  compare_with(OldScheduler.schedule(queue), queue, max_steps)
+  plain = compare_with(OldScheduler.schedule(queue), queue, max_steps)
+  job = favored else return plain
+  plain.favoring(job, max_steps) else plain
 }
 
 fn compare_with(old_choice: OldChoice, queue: Queue, max_steps: Int) -> Comparison {
@@ -79,6 +94,41 @@ fn compare_with(old_choice: OldChoice, queue: Queue, max_steps: Int) -> Comparis
   var chosen = if found.idle_cores() < first_fit.idle_cores() { found } else { first_fit }
   top_up(edit chosen)
   Comparison { gap, first_fit, chosen, fewest_idle: proposal.fewest_idle }
+}
+
+// Makes the new choice again, with the job among the fillers. Returns none if other fillers didn't
+// get its room, or if the best set that's found would break rule 3.
+fn Comparison.favoring(self, job: Size, max_steps: Int) -> Comparison? {
+  require job < @gap.queue.waiting.size
+
+  // **Rule 11.** The old choice, the reservation and the jobs that start in turn are untouched.
+  claim if result is some(favored) { favored.gap == @gap and favored.first_fit == @first_fit }
+
+  // Only a job that was passed over is favored, and then it starts.
+  spec is_passed_over = @gap.can_start(job) and not has_start(@chosen, job)
+  claim if result is some(favored) {
+    is_passed_over and has_start(favored.chosen, job) and favored.favor?.job == job
+  }
+
+  // A job that the old choice would have started is never turned down.
+  claim if is_passed_over and has_start(@first_fit, job) { result is not none }
+
+  if not @gap.can_start(job) or not @chosen.is_undecided(job) { return none }
+
+  in_turn = @gap.starts.size
+  earlier = [@chosen.starts[in_turn..], @first_fit.starts[in_turn..]]
+  found = @gap.extended(fillers.propose_with(job, @gap, earlier, max_steps))
+    else panic("the search only proposes fillers that fit")
+  if found.is_undecided(job) { panic("the search keeps the favored job") }
+
+  does_old_stand =
+    not @first_fit.is_undecided(job) and @first_fit.idle_cores() <= found.idle_cores()
+  var chosen = if does_old_stand { @first_fit } else { found }
+  top_up(edit chosen)
+  if chosen.idle_cores() > @first_fit.idle_cores() { return none }
+
+  favor = Favor { job, cost: chosen.idle_cores() - @chosen.idle_cores() }
+  Comparison { ..self, chosen, favor }
 }
 
 // Starts whatever still fits, which a search that was cut short may have missed.

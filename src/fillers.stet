@@ -34,7 +34,25 @@ pub fn propose(gap: Plan, first_fit: [Start], max_steps: Int) -> Proposal {
     stays_above(gap, plan, candidates, supplies, most_cores)
   }
 
-  Proposal { fillers: oldest_jobs(best, candidates), fewest_idle: gap.idle_cores() - most_cores }
+  Proposal { fillers: as_starts(best, candidates), fewest_idle: gap.idle_cores() - most_cores }
+}
+
+// Proposes fillers that include the job. The search begins from the `earlier` set of fillers that
+// does best with the job forced into it.
+pub fn propose_with(job: Size, gap: Plan, earlier: [[Start]], max_steps: Int) -> List<Start> {
+  require job < gap.queue.waiting.size, gap.can_start(job), not earlier.is_empty()
+
+  // The job is first in the first group, so any set that draws on that group starts it.
+  var candidates = candidates_for(gap)
+  candidates.sort_by(group => group.shape != shape_of(gap, job))
+  candidates[0].jobs.sort_by(other => other != job)
+  supplies = candidates.map(group => Supply { shape: group.shape, count: group.jobs.size })
+
+  guesses = earlier
+    .map(starts => swapping.force_first(gap.rooms, supplies, as_fillers(starts, candidates)))
+    .sorted_by(fillers => -cores_of(fillers, supplies))
+  (best, _) = search(gap.rooms, supplies, guesses[0], max_steps, needs_first: true)
+  as_starts(best, candidates)
 }
 
 // Returns the best set that it finds, beginning with `guess`, and the most cores that any could
@@ -72,7 +90,7 @@ fn cores_of(fillers: [Filler], supplies: [Supply]) -> Int {
   fillers.sum(filler => supplies[filler.supply].shape.cores())
 }
 
-// The waiting jobs of one shape, oldest first.
+// The waiting jobs of one shape, oldest first, unless one is favored.
 data Candidates { shape: Shape, jobs: List<Size> }
 
 fn shape_of(gap: Plan, job: Size) -> Shape {
@@ -116,8 +134,8 @@ fn as_fillers(starts: [Start], candidates: [Candidates]) -> List<Filler> {
   })
 }
 
-// Gives each filler's place to the oldest remaining job of its shape.
-fn oldest_jobs(fillers: [Filler], candidates: [Candidates]) -> List<Start> {
+// Gives each filler's place to the first remaining job of its shape.
+fn as_starts(fillers: [Filler], candidates: [Candidates]) -> List<Start> {
   var taken = List.filled(candidates.size, 0), starts = List<Start>()
   for filler in fillers {
     job = candidates[filler.supply].jobs[taken[filler.supply]]

@@ -90,7 +90,13 @@ pub fn Model.idle_cores(self) -> Int {
 // Tries every job on every subset of the machines that have room for it.
 pub fn Model.fewest_idle(self, jobs: [WaitingJob]) -> Int {
   job = jobs.first() else return @idle_cores()
-  var fewest = @fewest_idle(jobs[1..])
+  without = @fewest_idle(jobs[1..])
+  min(without, @fewest_idle_with(job, jobs[1..]) else without)
+}
+
+// The same, for the sets that have this job. It's none if the job doesn't fit.
+pub fn Model.fewest_idle_with(self, job: WaitingJob, others: [WaitingJob]) -> Int? {
+  var idle = List<Int>()
   open = @machines_for(job)
   for subset in 1..1 << open.size {
     var machines = List<Size>()
@@ -101,8 +107,8 @@ pub fn Model.fewest_idle(self, jobs: [WaitingJob]) -> Int {
     if machines.size != job.machine_count { continue }
     var next = copy self
     next.add(job, machines)
-    fewest = min(fewest, next.fewest_idle(jobs[1..]))
+    idle.push(next.fewest_idle(others))
   }
 
-  fewest
+  idle.min()
 }

@@ -2,7 +2,7 @@
 // search to try them all, and it spans more machines than repacking can handle. So here each job is
 // only tried on the machines that suit it best, and the steps go to trying different sets.
 import random
-import ./packing { Filler, Supply }
+import ./packing { Filler, Shape, Supply }
 import ./plan { Room }
 
 // These tune the search. They were chosen on generated queues of 8 to 5,000 machines.
@@ -47,6 +47,45 @@ pub fn improve(
   }
 
   best.fillers
+}
+
+// Returns the fillers if they have a job of the first supply. Otherwise it puts one on the machines
+// where that loses the fewest cores, and keeps the fillers that still fit. It has to fit alone.
+pub fn force_first(rooms: [Room], supplies: [Supply], fillers: [Filler]) -> List<Filler> {
+  if fillers.any(filler => filler.supply == 0) { return fillers }
+
+  var held = List.filled(rooms.size, List<Shape>())
+  for filler in fillers {
+    for at in filler.machines { held[at].push(supplies[filler.supply].shape) }
+  }
+
+  shape = supplies[0].shape
+  machines = List
+    .filled_by(rooms.size, at => Size(at))
+    .filter(at => rooms[at].fits(shape.need, shape.outlasts_gap))
+    .sorted_by(at => cores_lost(rooms[at].minus(shape.need, shape.outlasts_gap), held[at]))
+
+  var draft = Draft { rooms, unused: supplies }
+  draft.add(Filler { supply: 0, machines: machines[..shape.machine_count] })
+  for filler in fillers {
+    if draft.can_add(filler) { draft.add(filler) }
+  }
+
+  draft.fillers
+}
+
+// All the cores of the jobs that are left out, if they go into the room in order.
+fn cores_lost(room: Room, jobs: [Shape]) -> Int {
+  var left = room, lost = 0
+  for job in jobs {
+    if left.fits(job.need, job.outlasts_gap) {
+      left = left.minus(job.need, job.outlasts_gap)
+    } else {
+      lost += job.cores()
+    }
+  }
+
+  lost
 }
 
 type Draft { rooms: List<Room>, unused: List<Supply>, fillers: List<Filler> = [], cores: Int = 0 }
