@@ -1,4 +1,4 @@
-// idle-nodes [--effort N] [--forecast MINUTES] [--job NAME] QUEUE...
+// idle-nodes [--effort N] [--favor NAME] [--forecast MINUTES] [--job NAME] QUEUE...
 import cli
 import io
 import system
@@ -13,21 +13,43 @@ import ./report { forecast_report, job_forecast, report, running_answer, waiting
 data Options {
   queues: QueueFiles,
   effort: Positive = 200,  // search each queue for up to N million steps
-  forecast: Positive?,     // say when each job will start, up to MINUTES from now
-  job: Text?,              // answer for this job alone, in place of each report
+  favor: Text?,  // make this job a filler, if no more cores are then idle than in the old choice
+  forecast: Positive?,  // say when each job will start, up to MINUTES from now
+  job: Text?,  // answer for this job alone, in place of each report
 }
 
 type QueueFiles = List<cli.File> where it.size > 0
 
 Options is cli.Cli {
-  queues as "QUEUE", effort as "--effort N", forecast as "--forecast MINUTES", job as "--job NAME"
+  queues as "QUEUE",
+  effort as "--effort N",
+  favor as "--favor NAME",
+  forecast as "--forecast MINUTES",
+  job as "--job NAME"
 }
 
-data UnknownJob { name: Text }
+data UnknownJobs { names: List<Text> }
 
 const steps_per_effort = 1_000_000
 
 fn Options.max_steps(self) -> Int { @effort * steps_per_effort }
+
+// Fails unless the queue has each job that an option names.
+fn Options.check_names(self, queue: Queue) {
+  var names = [@job, @favor].filter_map(name => name).filter(name => not has_job(queue, name))
+  names.dedup()
+  if not names.is_empty() { fail UnknownJobs { names } }
+}
+
+fn has_job(queue: Queue, name: Str) -> Bool {
+  queue.running.any(job => job.name == name) or queue.waiting.any(job => job.name == name)
+}
+
+// Returns none unless a job that's waiting is to be favored.
+fn Options.favored_in(self, queue: Queue) -> Size? {
+  name = try @favor
+  queue.waiting.find_where(job => job.name == name)
+}
 
 // Returns none unless a forecast was asked for.
 fn Options.forecast_from(self, now: Comparison) -> Forecast? {
@@ -37,8 +59,9 @@ fn Options.forecast_from(self, now: Comparison) -> Forecast? {
 
 fn report_on(file: cli.File, options: Options) -> Text {
   queue = queue_file.parse(io.read(file.path()))
+  options.check_names(queue)
   if options.job is some(name) { return answer_for(name, queue, options) }
-  now = compare(queue, options.max_steps())
+  now = compare(queue, options.max_steps(), options.favored_in(queue))
   ahead = options.forecast_from(now) else return report(now)
   "{report(now)}\n{forecast_report(ahead)}"
 }
@@ -48,8 +71,8 @@ fn answer_for(name: Str, queue: Queue, options: Options) -> Text {
     return running_answer(running)
   }
 
-  job = queue.waiting.find_where(job => job.name == name) else fail UnknownJob { name }
-  now = compare(queue, options.max_steps())
+  job = queue.waiting.find_where(job => job.name == name) else panic("the names were checked")
+  now = compare(queue, options.max_steps(), options.favored_in(queue))
   ahead = options.forecast_from(now) else return waiting_answer(now, job)
   "{waiting_answer(now, job)}\n{job_forecast(ahead, job)}"
 }
@@ -66,7 +89,7 @@ fn main() -> u8 {
       exit_code = complain(1, match e {
         io.Error(error) => "{error.unquoted()}"
         InvalidQueue(invalid) => "{file}: {invalid.reason}"
-        UnknownJob(unknown) => "{file}: no job is named {unknown.name}"
+        UnknownJobs(unknown) => "{file}: no job is named {unknown.names.join(" or ")}"
         OldSchedulerFault(fault) => "{file}: the old scheduler's answer is wrong: {fault.message}"
       })
 

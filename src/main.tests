@@ -90,7 +90,7 @@ test "a forecast follows each report" {
     ("2147483647 big.json", "big.txt"),
   )
 
-  Env.arguments = "--forecast {arguments}".words().map(word => "{word}")
+  Env.arguments = words_of("--forecast {arguments}")
   expect main() == 0 and Stdout.out == Fs.files[expected].utf8_lossy() and Log.lines.is_empty()
 }
 
@@ -132,4 +132,39 @@ test "a job that starts now, or never, has a row too" {
   (name, row) = each(("fluid", "old later  new now  on n2, n3"), ("cosmos", "old never  new never"))
   Env.arguments = ["--job", name, "--forecast", "720", "friday.json"]
   expect main() == 0 and Stdout.out.ends_with("its whole limit:\n  {name}  {row}\n")
+}
+
+fn words_of(line: Str) -> List<Text> { line.words().map(word => "{word}") }
+
+test "a job is favored if other fillers got its room" {
+  (queues, expected) = each(
+    ("tie.json", "tie.txt"),
+    ("twins.json", "twins.txt"),
+    ("place.json", "place.txt"),
+    ("wide.json", "wide.txt"),
+    ("long.json first.json runs.json anyway.json", "long.txt"),
+  )
+
+  Env.arguments = words_of("--favor thesis {queues}")
+  expect main() == 0 and Stdout.out == Fs.files[expected].utf8_lossy() and Log.lines.is_empty()
+}
+
+test "one job is answered for with the favor, and a queue without the favored job is refused" {
+  Env.arguments = words_of("--favor thesis --job a none.json tie.json twins.json")
+  expect main() == 1 and Log.lines == ["idle-nodes: none.json: no job is named thesis"]
+  expect Stdout.out == """
+    == tie.json ==
+    a waits. Other fillers got the room. No machine has 4 cores free.
+
+    == twins.json ==
+    a starts now on n1.
+
+    """
+}
+
+test "a favored job that's missing is named, whatever job is asked about" {
+  (job, missing) = each(("climate", "thesis"), ("thesis", "thesis"), ("x", "x or thesis"))
+  Env.arguments = words_of("--favor thesis --job {job} none.json")
+  expect main() == 1 and Stdout.out == ""
+  expect Log.lines == ["idle-nodes: none.json: no job is named {missing}"]
 }

@@ -16,7 +16,7 @@ pub fn report(comparison: Comparison) -> Text {
     section("Starting in turn", start_rows(gap, gap.starts)),
     reservation_line(gap),
     choice("Old choice, first that fits", comparison.first_fit, gap),
-    choice("New choice, as a set", comparison.chosen, gap),
+    choice(new_title(comparison), comparison.chosen, gap),
     verdict(comparison),
     section("Still waiting after the new choice", waiting_rows(comparison)),
     section("Still idle after the new choice", idle_rows(comparison.chosen)),
@@ -65,6 +65,11 @@ fn reservation_line(gap: Plan) -> Text {
   "Reserved: {name} starts in {duration(reserved.at)} on {names(gap.queue, reserved.machines)}.\n"
 }
 
+fn new_title(comparison: Comparison) -> Text {
+  favor = comparison.favor else return "New choice, as a set"
+  "New choice, favoring {comparison.chosen.queue.waiting[favor.job].name}"
+}
+
 fn choice(title: Str, plan: Plan, gap: Plan) -> Text {
   fillers = plan.starts[gap.starts.size..]
   counts = "{fillers.size.with_noun("filler")}, {plan.idle_cores().with_noun("core")} left idle"
@@ -79,14 +84,22 @@ fn start_rows(plan: Plan, starts: [Start]) -> List<List<Text>> {
 
 fn verdict(comparison: Comparison) -> Text {
   gained = comparison.first_fit.idle_cores() - comparison.chosen.idle_cores()
-  outcome = if gained == 0 {
+  outcome = if comparison.chosen.starts == comparison.first_fit.starts {
     "The old choice stands."
+  } else if gained == 0 {
+    "The new choice leaves as many cores idle."
   } else {
     "The new choice puts {gained.with_noun("more core")} to work."
   }
 
   if comparison.is_best_possible() { return "{outcome} No choice could do better.\n" }
   at_most = comparison.most_missed().with_noun("more core")
+
+  // If the favor accounts for them all, the choice without it was the best possible.
+  if comparison.favor?.cost == comparison.most_missed() {
+    return "{outcome} Without the favor, another choice might use up to {at_most}.\n"
+  }
+
   "{outcome} The search reached its limit, and another choice might use up to {at_most}.\n"
 }
 

@@ -59,6 +59,38 @@ test "a search that was cut short doesn't call its choice the best" {
   )
 }
 
+// First-fit starts the job of 6 cores, and the best set is the two of 4.
+fn queue_with_thesis(cores: Int) -> Queue {
+  others = [waiting("first", 6, 1, 60), waiting("a", 4, 1, 60), waiting("b", 4, 1, 60)]
+  gap_with(others + [waiting("thesis", cores, 1, 60)])
+}
+
+test "a favor that costs cores isn't called the best, or blamed on the search" {
+  expect report(compare(queue_with_thesis(7), 100_000, favored: 4)).contains(
+    "The new choice puts 1 more core to work. Without the favor, another choice might use up to 1 more core.\n"
+  )
+}
+
+test "a search that was cut short says so, with a favor too" {
+  expect report(compare(queue_with_thesis(7), 0, favored: 4)).contains(
+    "The new choice puts 1 more core to work. The search reached its limit, and another choice might use up to 1 more core.\n"
+  )
+}
+
+test "a favor may bring the old choice back" {
+  expect report(compare(queue_with_thesis(7), 100_000, favored: 1)).contains("""
+    New choice, favoring first: 1 filler, 2 cores left idle
+      first  6 cores, 1 MB  1h  on n1
+
+    The old choice stands. Without the favor, another choice might use up to 2 more cores.
+    """)
+}
+
+test "a favor that would leave more cores idle than the old choice changes nothing" {
+  queue = queue_with_thesis(5)
+  expect report(compare(queue, 100_000, favored: 4)) == report(compare(queue, 100_000))
+}
+
 test "a job that starts in turn is told so, as a filler is" {
   queue = Queue { machines: [machine("n1", 4, 8)], running: [], waiting: [waiting("a", 3, 0, 10)] }
   expect waiting_answer(compare(queue, 1_000), 0) == "a starts now on n1.\n"

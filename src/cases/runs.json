@@ -1,0 +1,12 @@
+{
+  "machines": [
+    {"name": "n1", "cores": 16, "memory_mb": 65536}
+  ],
+  "running": [
+    {"name": "thesis", "on": ["n1"], "cores": 8, "memory_mb": 16384, "minutes_left": 60}
+  ],
+  "waiting": [
+    {"name": "large", "cores": 16, "memory_mb": 32768, "limit_minutes": 120, "waited_minutes": 300},
+    {"name": "a", "cores": 4, "memory_mb": 4096, "limit_minutes": 60, "waited_minutes": 50}
+  ]
+}
