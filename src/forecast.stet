@@ -14,8 +14,14 @@ part proofs/playing, proofs/reserving
 
 pub data Forecast { minutes: Positive, first_fit: Play, chosen: Play }
 
-// `now` decides minute 0, and the search has `max_steps` at each later minute.
-pub fn forecast(now: Comparison, minutes: Positive, max_steps: Int) -> Forecast {
+// `now` decides minute 0, and the search has `max_steps` at each later minute. At those, the
+// new play favors the `favored` job, which is a position in the saved queue's waiting jobs.
+pub fn forecast(
+  now: Comparison,
+  minutes: Positive,
+  max_steps: Int,
+  favored: Size? = none,
+) -> Forecast {
   claim if succeeds {
     result.first_fit.queue == now.gap.queue and result.chosen.queue == now.gap.queue
   }
@@ -27,7 +33,7 @@ pub fn forecast(now: Comparison, minutes: Positive, max_steps: Int) -> Forecast 
   Forecast {
     minutes,
     first_fit: play_out(now, :first_fit, minutes, max_steps: 0),  // It has no use for a search.
-    chosen: play_out(now, :chosen, minutes, max_steps),
+    chosen: play_out(now, :chosen, minutes, max_steps, favored),
   }
 }
 
@@ -120,7 +126,13 @@ spec fn timed_load(
   })
 }
 
-fn play_out(now: Comparison, choice: Choice, minutes: Positive, max_steps: Int) -> Play {
+fn play_out(
+  now: Comparison,
+  choice: Choice,
+  minutes: Positive,
+  max_steps: Int,
+  favored: Size? = none,
+) -> Play {
   claim if succeeds {
     result.queue == now.gap.queue and result.keeps_promises(now, minutes)
   }
@@ -148,7 +160,7 @@ fn play_out(now: Comparison, choice: Choice, minutes: Positive, max_steps: Int) 
     if next > minutes { return play }
 
     minute = next
-    comparison = compare(play.queue_at(minute), max_steps)
+    comparison = compare(play.queue_at(minute), max_steps, play.place_in_line(favored))
     plan = choice.plan_in(comparison)
     spec gap = comparison.gap
   }
@@ -193,6 +205,9 @@ fn Play.queue_at(self, minute: Count) -> Queue {
 
   Queue { machines: @queue.machines, running, waiting: @waiting.map(job => @queue.waiting[job]) }
 }
+
+// Where a job of the saved queue is in the queue as it stands. It's none once the job has started.
+fn Play.place_in_line(self, job: Size?) -> Size? { @waiting.find(try job) }
 
 // Starts the jobs of a plan for the queue as it stands at this minute.
 fn Play.follow(edit self, plan: Plan, minute: Count, gap: ProofOnly<Plan>) {

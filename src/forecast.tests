@@ -8,8 +8,14 @@ const plenty = 1_000_000
 // Every job in a random queue has ended by this minute.
 const long_enough = 100
 
-fn play_of(queue: Queue, choice: Choice, minutes: Positive, max_steps: Int = plenty) -> Play {
-  both = forecast(compare(queue, plenty), minutes, max_steps)
+fn play_of(
+  queue: Queue,
+  choice: Choice,
+  minutes: Positive,
+  max_steps: Int = plenty,
+  favored: Size? = none,
+) -> Play {
+  both = forecast(compare(queue, plenty, favored), minutes, max_steps, favored)
   match choice {
     :first_fit => both.first_fit
     :chosen => both.chosen
@@ -23,13 +29,20 @@ data Modeled {
 }
 
 // Ticks through every minute, and knows the jobs by name.
-fn modeled(saved: Queue, choice: Choice, minutes: Positive, max_steps: Int = plenty) -> Modeled {
+fn modeled(
+  saved: Queue,
+  choice: Choice,
+  minutes: Positive,
+  max_steps: Int = plenty,
+  favored: Size? = none,
+) -> Modeled {
   var queue = copy saved, model = Modeled {}, has_ended = false
   position =
     Map.of_pairs(List.filled_by(saved.waiting.size, at => (saved.waiting[at].name, Size(at))))
   for minute in 0..=minutes {
     if minute == 0 or has_ended {
-      comparison = compare(queue, if minute == 0 { plenty } else { max_steps })
+      favored_now = queue.waiting.find_where(job => position[job.name] == favored)
+      comparison = compare(queue, if minute == 0 { plenty } else { max_steps }, favored_now)
       plan = if choice is :chosen { comparison.chosen } else { comparison.first_fit }
       if plan.reservation is some(held) {
         model.reserved.push((position[plan.queue.waiting[held.job].name], minute + held.at))
@@ -103,11 +116,42 @@ test "a job that's given a reserved start, now or later, starts at that very min
   expect promises >= 500
 }
 
-test "looking further ahead never changes a start" (seed: u64, choice: Choice) {
+test "with a favor, the new play agrees with the model and keeps its dates, and the old is the same" {
+  set_time_limit(120s)
+  var changed_now = 0, changed_later = 0
+  for seed in 0..400 {
+    queue = random_queue(u64(seed), max_jobs: 30)
+    favored = Size(queue.waiting.size * (2 + seed % 3) / 5)
+    max_steps = [0, 10_000][seed % 2]
+    now = compare(queue, plenty, favored)
+    both = forecast(now, long_enough, max_steps, favored)
+    plain = forecast(compare(queue, plenty), long_enough, max_steps)
+    expect both.first_fit.starts == plain.first_fit.starts
+    expect both.first_fit.idle_core_minutes == plain.first_fit.idle_core_minutes
+
+    play = both.chosen
+    model = modeled(queue, :chosen, long_enough, max_steps, favored)
+    expect play.starts == model.starts and play.idle_core_minutes == model.idle_core_minutes
+    for (job, minute) in model.reserved {
+      expect play.starts.any(start => start.job == job and start.at == minute)
+    }
+
+    if now.favor is not none {
+      changed_now += 1
+    } else if play.starts != plain.chosen.starts {
+      changed_later += 1
+    }
+  }
+
+  expect changed_now >= 20 and changed_later >= 20
+}
+
+test "looking further ahead never changes a start" (seed: u64, choice: Choice, has_favor: Bool) {
   queue = random_queue(seed, max_jobs: 12)
-  furthest = play_of(queue, choice, 2_147_483_647, max_steps: 300).starts
+  favored: Size? = if has_favor { queue.waiting.size - 1 } else { none }
+  furthest = play_of(queue, choice, 2_147_483_647, max_steps: 300, favored: favored).starts
   for minutes in 1..=15 {
-    expect play_of(queue, choice, minutes, max_steps: 300).starts
+    expect play_of(queue, choice, minutes, max_steps: 300, favored: favored).starts
       == furthest.filter(start => start.at <= minutes)
   }
 }

@@ -54,7 +54,7 @@ fn Options.favored_in(self, queue: Queue) -> Size? {
 // Returns none unless a forecast was asked for.
 fn Options.forecast_from(self, now: Comparison) -> Forecast? {
   later_effort = max(@effort / 100, 1)
-  forecast(now, try @forecast, later_effort * steps_per_effort)
+  forecast(now, try @forecast, later_effort * steps_per_effort, @favored_in(now.gap.queue))
 }
 
 fn report_on(file: cli.File, options: Options) -> Text {

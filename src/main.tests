@@ -168,3 +168,26 @@ test "a favored job that's missing is named, whatever job is asked about" {
   expect main() == 1 and Stdout.out == ""
   expect Log.lines == ["idle-nodes: none.json: no job is named {missing}"]
 }
+
+test "a forecast favors the job at a later minute" {
+  Env.arguments = words_of("--favor thesis --forecast 300 soon.json")
+  expect main() == 0 and Stdout.out == Fs.files["soon.txt"].utf8_lossy() and Log.lines.is_empty()
+}
+
+test "a favored job's row of the forecast has the favor, now or later" {
+  Env.arguments = words_of("--favor thesis --forecast 300 --job thesis soon.json tie.json")
+  expect main() == 0 and Stdout.out == """
+    == soon.json ==
+    thesis waits. No machine has 8 cores free.
+
+    Forecast for 5h, if no jobs arrive and each uses its whole limit:
+      thesis  old in 4h  new in 30m  on n1 after survey
+
+    == tie.json ==
+    thesis starts now on n1.
+
+    Forecast for 5h, if no jobs arrive and each uses its whole limit:
+      thesis  old in 3h  new now  on n1
+
+    """
+}
