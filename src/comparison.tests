@@ -397,3 +397,16 @@ test "a favor is still granted, and is no worse, when the jobs and the cluster a
 
   expect granted >= 100
 }
+
+// The old choice leaves nothing idle, and only the last machine has the memory for "partner".
+test "on a large cluster, a favored job finds the one machine where it costs nothing" {
+  var queue = gap_on(200)
+  queue.machines[199].capacity.memory *= 2
+  for at in 0..200 { queue.waiting.push(waiting("job", 32, at % 7, 60)) }
+  queue.waiting.push(waiting("partner", 12, 300_000, 60))
+  queue.waiting.push(waiting("thesis", 20, 1_000, 60))
+
+  thesis = queue.waiting.size - 1
+  chosen = compare(queue, 20 * plenty, favored: thesis).chosen
+  expect chosen.idle_cores() == 0 and chosen.starts.has(Start { job: thesis, machines: [199] })
+}

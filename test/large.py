@@ -149,8 +149,11 @@ def explain(job, chosen, large_enough, reserved_name, reserved_at):
             f"unless its limit is cut to {duration(reserved_at)}.")
 
 
-def check(queue, report):
-    """Returns how many cores the old and the new choice leave idle."""
+def check(queue, report, favored=None, fewest_idle=None):
+    """Returns how many cores the old and the new choice leave idle.
+
+    `fewest_idle` is what the choice without the favor leaves, if that's the best possible.
+    """
     oldest_first = sorted(queue["waiting"], key=lambda job: -job["waited_minutes"])
     jobs = {job["name"]: job for job in oldest_first}
     large_enough = counter([(each["cores"], each["memory_mb"]) for each in queue["machines"]])
@@ -194,16 +197,26 @@ def check(queue, report):
                                      f"{noun(schedule.idle, 'core')} left idle")
         return schedule, set(names) - {name}
 
-    old, _ = choice("Old choice, first that fits")
-    chosen, started = choice("New choice, as a set")
+    old, old_started = choice("Old choice, first that fits")
+    chosen, started = choice(f"New choice, favoring {favored}" if favored
+                             else "New choice, as a set")
+    assert not favored or favored in started
 
     # Rule 3.
     gained = old.idle - chosen.idle
+    may_tie = favored and favored not in old_started
     outcome = (f"The new choice puts {noun(gained, 'more core')} to work." if gained
+               else "The new choice leaves as many cores idle." if may_tie
                else "The old choice stands.")
     verdict = section(outcome)[0].removeprefix(outcome)
-    assert gained > 0 or starts_in("Old choice") == starts_in("New choice")
-    if verdict != " No choice could do better.":
+    assert gained >= 0
+    assert gained > 0 or may_tie or starts_in("Old choice") == starts_in("New choice")
+    if fewest_idle is not None:
+        cost = chosen.idle - fewest_idle
+        assert verdict == (" No choice could do better." if cost == 0 else
+                           " Without the favor, another choice might use up to "
+                           f"{noun(cost, 'more core')}.")
+    elif verdict != " No choice could do better.":
         [more] = re.fullmatch(r" The search reached its limit, and another choice might use up to "
                               r"([\d,]+) more cores?\.", verdict).groups()
         assert 0 < int(more.replace(",", "")) <= chosen.idle
@@ -231,6 +244,20 @@ def report_on(queue, *options):
     return text.removeprefix("== queue.json ==\n")
 
 
+def check_favor(queue, plain, *options):
+    """Favors the newest job that the plain report passes over, if any, and returns the report."""
+    passed_over = re.findall(r"^  (\S+) .* Other fillers got the room", plain, re.MULTILINE)
+    if not passed_over:
+        return plain
+    name = passed_over[-1]
+    report = report_on(queue, "--favor", name, *options)
+    if report != plain:
+        assert report.split("New choice")[0] == plain.split("New choice")[0]  # Rule 11.
+        is_best = "No choice could do better" in plain
+        check(queue, report, name, check(queue, plain)[1] if is_best else None)
+    return report
+
+
 def main():
     queue = generate(*([int(number) for number in sys.argv[1:]] or [2_000, 20_000]), seed=1)
     report = report_on(queue)
@@ -238,18 +265,19 @@ def main():
     print(f"idle cores: {old_idle} with first-fit, {new_idle} as a set")
     assert new_idle < old_idle / 2
     assert "Starting in turn" in report
+    assert "New choice, favoring" in check_favor(queue, report)
 
     all_reports = ""
     for seed in range(60):
         queue = generate(4 + seed % 7, 2 + seed, seed)
         report = report_on(queue, "--effort", "1")
         check(queue, report)
-        all_reports += report
+        all_reports += report + check_favor(queue, report, "--effort", "1")
 
     # Otherwise these queues would leave some of the wording unchecked.
     for words in ["Other fillers", "can never run", "Memory is short", "could delay", "only 1 has",
                   "only 2 have", "of that once", "choice stands", "could do better",
-                  "its limit, and"]:
+                  "its limit, and", "as many cores idle", "Without the favor"]:
         assert words in all_reports, words
 
 
