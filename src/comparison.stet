@@ -48,11 +48,6 @@ proof fn starts_are_decided(plan: Plan, job: Size) {
   claim plan.is_undecided(job) == (not has_start(plan, job) and plan.reservation?.job != job)
 }
 
-proof fn starts_are_kept(earlier: Plan, later: Plan, job: Size) {
-  require later.builds_on(earlier), has_start(earlier, job)
-  claim has_start(later, job)
-}
-
 // No job that could run is left waiting, in either choice, unless the reserved start is its own or
 // an older job's. So there's always a start for rule 1 to protect, and it's the right one.
 pub proof fn oldest_is_served(comparison: Comparison, plan: Plan, job: Size) {
@@ -136,9 +131,7 @@ fn Comparison.favoring(self, job: Size, max_steps: Int) -> Comparison? {
     not @first_fit.is_undecided(job) and @first_fit.idle_cores() <= found.idle_cores()
   var chosen = if does_old_stand { @first_fit } else { found }
   proof starts_are_decided(chosen, job)
-  spec before = chosen
   top_up(edit chosen)
-  proof starts_are_kept(before, chosen, job)
   if chosen.idle_cores() > @first_fit.idle_cores() { return none }
 
   favor = Favor { job, cost: chosen.idle_cores() - @chosen.idle_cores() }
