@@ -1,5 +1,5 @@
 # idle-nodes
-Chooses the set of small jobs (*fillers*) to run while a large one waits for its reserved start. For each saved queue it shows the old C scheduler's first-that-fits choice beside the new one, and says why every other job has to wait. It can also forecast when each will start. It only reads the queues, and starts nothing.
+Chooses the set of small jobs (*fillers*) to run while a large one waits for its reserved start. For each saved queue it shows the old C scheduler's first-that-fits choice beside the new one, and says why every other job has to wait. It can also forecast when each will start, and favor one of them. It only reads the queues, and starts nothing.
 
     stet build -o tmp/idle-nodes      # needs a C compiler; keep idle-nodes.foreign beside the program
     tmp/idle-nodes examples/friday.json
@@ -66,6 +66,20 @@ The two plays part ways, and each choice only looks at its own minute, so the ne
 
 With `--forecast`, a job that isn't running also gets its row of the forecast. A queue that has no such job gets an error, and the exit code is 1. For a name that begins with a dash, write `--job=NAME`.
 
+## Favoring a job
+`--favor NAME` puts in a word for a job that would be told "Other fillers got the room." The new choice is made again with that job among the fillers, on any machines, and the rest are picked around it. With `--favor mesh`, the report above has:
+
+    New choice, favoring mesh: 3 fillers, 6 cores left idle
+      mesh   10 cores, 56 GB     1h   on n1
+      fluid  2 x 8 cores, 16 GB  45m  on n2, n3
+      align  8 cores, 32 GB      30m  on n2
+
+    The new choice puts 4 more cores to work. Without the favor, another choice might use up to 2 more cores.
+
+The job may go ahead of older ones that are alike, and may replace an old choice that leaves as many cores idle. **It isn't favored if the best set found with it leaves more cores idle than the old choice.** The report is then just as it is without the option, as it is for a job that starts anyway, is running, has the reserved start or wouldn't fit the gap alone. A queue that has no such job gets an error, and the exit code is 1.
+
+`--job` answers by the choice with the favor. In a forecast, the new play favors the job at each minute until it starts, and the old play doesn't. A favor takes a second search with the same effort, so a report takes up to about twice as long.
+
 ## A saved queue
     {
       "machines": [{"name": "n1", "cores": 32, "memory_mb": 131072}],
@@ -81,17 +95,22 @@ The best set is the one that leaves the fewest cores idle. Finding it is a knaps
 
 ## How sure it is
 **Proved,** of any two choices that reach the report, whatever the C code or the search proposed:
-- No filler pushes back the reserved start, provided that jobs keep to their time limits.
+- No filler, favored or not, pushes back the reserved start, provided that jobs keep to their time limits.
 - No machine is promised more cores or memory than it has, at any minute.
 - The new choice keeps the old reservation, and never leaves more cores idle than the old choice.
-- If the two leave as many cores idle, they start the same jobs on the same machines.
+- If the two leave as many cores idle, they start the same jobs on the same machines, unless a job is favored that the old choice doesn't start.
 - A job starts at most once, on as many different machines as it asked for.
 - Every job ahead of the reserved one starts, unless it could never run, and none behind it starts in turn. If nothing is reserved, every job that could ever run starts.
 - At no minute before the reserved start do enough machines have room for that job, if the running jobs and those that start in turn use their whole time limits.
 - No more jobs fit beside the new choice. Each job that's left gets a reason, and that reason is true. Other fillers are blamed exactly when the job would have fitted the gap alone, and one of them is then on a machine that had room for it.
 - A choice is only called the best possible if no other leaves fewer cores idle. When the search reaches its limit, no other choice uses more cores than "up to N more" allows, and N is at most what's idle. This holds for any queue and any effort.
 
-**Proved** of both plays of a forecast:
+**Proved** of making a choice again with a favor:
+- The old choice, the reservation and the jobs that start in turn stay as they were.
+- Only a job that would have fitted the gap alone, and was left waiting, is favored.
+- Such a job is never turned down if the old choice starts it.
+
+**Proved** of both plays of a forecast, with a favor or without:
 - A job that's given a reserved start, at minute 0 or later, starts at that very minute. If that's beyond the forecast, it doesn't start within it.
 - At no minute is a machine promised more cores or memory than it has.
 - No job starts twice, and each gets as many different machines as it asked for.
@@ -102,17 +121,19 @@ The best set is the one that leaves the fewest cores idle. Finding it is a knaps
 - Idle cores are counted now. The new choice may leave more idle a minute later.
 - They don't say that a report is always produced. A panic or an error would break none of them.
 
-**Checked on every run.** Nothing is proved of the C code, or of the starts that the search proposes. Each start is checked for fitting, and the C code's answer for fairness to the oldest job, at each minute that a forecast plays too. Those checks are what's proved. If one fails, the queue gets an error in place of a report (a panic, if it was the search's). The C code runs in a sandbox. If it crashes, or answers with a number out of range, that's a panic too. A panic exits with 101, and the queues after that one get no report.
+**Checked on every run.** Nothing is proved of the C code, or of the starts that the search proposes. Each start is checked for fitting, a favored set for having its job, and the C code's answer for fairness to the oldest job, at each minute that a forecast plays too. Those checks are what's proved. If one fails, the queue gets an error in place of a report (a panic, if it was the search's). The C code runs in a sandbox. If it crashes, or answers with a number out of range, that's a panic too. A panic exits with 101, and the queues after that one get no report.
 
 **Only tested:**
 - That the C code's answers pass those checks, and that its fillers are the first that fit. It's compared with a minute-by-minute model.
 - That the search does find the best set, and says so, when it has enough steps. That's compared with trying every set, on thousands of queues of up to 4 machines. Copies of those queues that are up to 40 times as wide have to do as well. On larger ones, N may be well above what could really be gained.
 - Which reason is given when several are true, such as that a job which can never run is told so.
-- That of jobs that are alike, the oldest start first, and that the largest numbers don't overflow.
+- That of jobs that are alike, a favored one and then the oldest start first, and that the largest numbers don't overflow.
 - Reading a queue, putting its jobs in order of age, and wording the report. test/large.py checks each line of the printed text against the saved queue, for one large queue and 60 small ones.
 - That a forecast starts just what the report would, at each minute in which a job ends, and its idle core-minutes, `after`, `never`, and counts of sooner and later. The plays are compared with a minute-by-minute model, and test/forecast.py rebuilds the printed forecast from the program's own reports.
 - That looking further ahead never changes a start that a shorter forecast gave.
-- Finding one job, and wording its answer.
+- That a favored job gets the best set that has it, and is only turned down if that's worse than the old choice. That's compared with trying every set on queues of up to 4 machines, and wider copies have to do as well. A search that reaches its limit may turn down a favor that more effort would grant.
+- That the new play favors the job at each minute, and that the old play is the same with a favor as without.
+- Finding a job by its name, and wording its answer.
 
 ## Where things are
 | | |
@@ -122,7 +143,7 @@ The best set is the one that leaves the fewest cores idle. Finding it is a knaps
 | src/fairness | The check that the old scheduler was fair to the oldest job |
 | src/fillers, packing, repacking, swapping, ceiling | The search |
 | src/placements, src/proofs/ | Why no set beats the search's limit. Repacking and swapping have no proofs, so they can be tuned freely. |
-| src/comparison, reasons | Both choices, and why a job waits |
+| src/comparison, reasons | Both choices, the favor, and why a job waits |
 | src/forecast | Playing a queue forward. src/proofs/playing, reserving and dates say why it keeps its rules. |
 | src/queue_file, report, forecast_report, main | Input and output |
-| src/cases/ | Queues for src/main.tests, and what their forecasts have to print |
+| src/cases/ | Queues for src/main.tests, and what their reports and forecasts have to print |
