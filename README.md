@@ -94,7 +94,9 @@ A job's cores and memory are for each of its machines, and a waiting job's `mach
 The best set is the one that leaves the fewest cores idle. Finding it is a knapsack problem, so the search has a limit, which `--effort N` sets (200 by default). The report says either that no choice could do better, or how many more cores one might use at most. With 8 machines it's usually the former. A generated queue of 2,000 machines and 20,000 jobs takes 2 or 3 seconds, and goes from 8,641 idle cores to 692. One of 10,000 machines and 100,000 jobs takes 13 to 23 seconds and about 85 MB.
 
 ## How sure it is
-**Proved,** of any two choices that reach the report, whatever the C code or the search proposed:
+Jobs start *in turn*, oldest first, until one doesn't fit. That one gets the reserved start, and the *gap* is the room that's left for fillers.
+
+**Proved** of every report that's printed. What the C code and the search propose is checked on every run, and it's those checks that are proved.
 - No filler, favored or not, pushes back the reserved start, provided that jobs keep to their time limits.
 - No machine is promised more cores or memory than it has, at any minute.
 - The new choice keeps the old reservation, and never leaves more cores idle than the old choice.
@@ -102,13 +104,14 @@ The best set is the one that leaves the fewest cores idle. Finding it is a knaps
 - A job starts at most once, on as many different machines as it asked for.
 - Every job ahead of the reserved one starts, unless it could never run, and none behind it starts in turn. If nothing is reserved, every job that could ever run starts.
 - At no minute before the reserved start do enough machines have room for that job, if the running jobs and those that start in turn use their whole time limits.
-- No more jobs fit beside the new choice. Each job that's left gets a reason, and that reason is true. Other fillers are blamed exactly when the job would have fitted the gap alone, and one of them is then on a machine that had room for it.
-- A choice is only called the best possible if no other leaves fewer cores idle. When the search reaches its limit, no other choice uses more cores than "up to N more" allows, and N is at most what's idle. This holds for any queue and any effort.
+- No more jobs fit beside the new choice. Each job that's left gets a reason, and that reason is true.
+- A waiting job is told "Other fillers got the room" exactly when it would have fitted the gap alone. One of them is then on a machine that had room for it.
+- A choice is only called the best possible if no other leaves fewer cores idle. When the report says "up to N more cores", no other choice gains more than N, and N is at most what's idle. This holds at any effort, with a favor or without.
 
 **Proved** of making a choice again with a favor:
 - The old choice, the reservation and the jobs that start in turn stay as they were.
 - Only a job that would have fitted the gap alone, and was left waiting, is favored.
-- Such a job is never turned down if the old choice starts it.
+- Such a job is never turned down if the old choice starts it. Whether any other favor is granted is only tested, and so is that `--favor` reaches the job that it names.
 
 **Proved** of both plays of a forecast, with a favor or without:
 - A job that's given a reserved start, at minute 0 or later, starts at that very minute. If that's beyond the forecast, it doesn't start within it.
@@ -121,7 +124,7 @@ The best set is the one that leaves the fewest cores idle. Finding it is a knaps
 - Idle cores are counted now. The new choice may leave more idle a minute later.
 - They don't say that a report is always produced. A panic or an error would break none of them.
 
-**Checked on every run.** Nothing is proved of the C code, or of the starts that the search proposes. Each start is checked for fitting, a favored set for having its job, and the C code's answer for fairness to the oldest job, at each minute that a forecast plays too. Those checks are what's proved. If one fails, the queue gets an error in place of a report (a panic, if it was the search's). The C code runs in a sandbox. If it crashes, or answers with a number out of range, that's a panic too. A panic exits with 101, and the queues after that one get no report.
+**Checked on every run.** Nothing is proved of the C code, or of the starts that the search proposes. Each start is checked for fitting, a favored set for having its job, and the C code's answer for fairness to the oldest job. A forecast repeats those checks at each minute that it plays. If the C code's answer fails one, the queue gets an error in place of a report. If the search's does, the program panics. It also panics if the C code, which runs in a sandbox, crashes or answers with a number out of range. A panic exits with 101, and the queues after that one get no report.
 
 **Only tested:**
 - That the C code's answers pass those checks, and that its fillers are the first that fit. It's compared with a minute-by-minute model.
@@ -131,7 +134,7 @@ The best set is the one that leaves the fewest cores idle. Finding it is a knaps
 - Reading a queue, putting its jobs in order of age, and wording the report. test/large.py checks each line of the printed text against the saved queue, for one large queue and 60 small ones.
 - That a forecast starts just what the report would, at each minute in which a job ends, and its idle core-minutes, `after`, `never`, and counts of sooner and later. The plays are compared with a minute-by-minute model, and test/forecast.py rebuilds the printed forecast from the program's own reports.
 - That looking further ahead never changes a start that a shorter forecast gave.
-- That a favored job gets the best set that has it, and is only turned down if that's worse than the old choice. That's compared with trying every set on queues of up to 4 machines, and wider copies have to do as well. A search that reaches its limit may turn down a favor that more effort would grant.
+- That a favored job gets the best set that has it, and is only turned down if that's worse than the old choice. That's compared with trying every set on queues of up to 4 machines, and wider copies have to do as well. A search that reaches its limit may turn down a favor that would have cost nothing, even on 12 machines. The report doesn't say so, and "No choice could do better" doesn't rule it out, since that only counts idle cores. More `--effort` may help.
 - That the new play favors the job at each minute, and that the old play is the same with a favor as without.
 - Finding a job by its name, and wording its answer.
 
