@@ -191,3 +191,63 @@ test "a favored job's row of the forecast has the favor, now or later" {
 
     """
 }
+
+const too_costly = "is turned down. Every choice with it leaves more cores idle than the old one."
+
+test "a favor that's turned down is named under the line that compares the choices" {
+  Env.arguments = words_of("--favor stats friday.json")
+  expect main() == 0
+  expect Stdout.out == friday_report.utf8_lossy()
+    .replace("could do better.\n", "could do better.\nThe favor for stats {too_costly}\n")
+}
+
+test "a favor that's turned down is named under any job's answer, unless that job is running" {
+  Env.arguments = words_of("--favor thesis --job a costly.json granted.json started.json")
+  expect main() == 0 and Stdout.out == """
+    == costly.json ==
+    a starts now on n1.
+    The favor for thesis {too_costly}
+
+    == granted.json ==
+    a waits. Other fillers got the room. No machine has 8 cores free.
+
+    == started.json ==
+    a is running, with 30m left.
+
+    """
+}
+
+test "a favor that's only turned down at a later minute isn't named" {
+  Env.arguments = words_of("--favor thesis --job thesis --forecast 300 costly.json full.json")
+  expect main() == 0 and Stdout.out == """
+    == costly.json ==
+    thesis waits. Other fillers got the room. No machine has 5 cores free.
+    The favor for thesis {too_costly}
+
+    Forecast for 5h, if no jobs arrive and each uses its whole limit:
+      thesis  old in 1h  new in 1h  on n1 after a
+
+    == full.json ==
+    thesis waits. No machine has 5 cores free.
+
+    Forecast for 5h, if no jobs arrive and each uses its whole limit:
+      thesis  old in 1h 30m  new in 1h 30m  on n1 after a
+
+    """
+}
+
+test "a search that gives up on a favor says so, and more effort grants it" {
+  set_time_limit(120s)
+  gave_up =
+    "The favor for fav is turned down. The search reached its limit, and more --effort may help."
+  (options, expected) = each(
+    ("--job a15", "a15 starts now on n6, n7, n8, n9, n10, n11.\n{gave_up}"),
+    (
+      "--effort 2000 --job a15",
+      "a15 waits. Other fillers got the room. No machine has 4 cores free.",
+    ),
+  )
+
+  Env.arguments = words_of("--favor fav {options} twelve.json")
+  expect main() == 0 and Stdout.out == "== twelve.json ==\n{expected}\n"
+}

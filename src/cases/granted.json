@@ -1,0 +1,13 @@
+{
+  "machines": [
+    {"name": "n1", "cores": 16, "memory_mb": 65536}
+  ],
+  "running": [
+    {"name": "climate", "on": ["n1"], "cores": 8, "memory_mb": 16384, "minutes_left": 120}
+  ],
+  "waiting": [
+    {"name": "large", "cores": 16, "memory_mb": 32768, "limit_minutes": 120, "waited_minutes": 300},
+    {"name": "a", "cores": 8, "memory_mb": 4096, "limit_minutes": 60, "waited_minutes": 50},
+    {"name": "thesis", "cores": 8, "memory_mb": 8192, "limit_minutes": 45, "waited_minutes": 10}
+  ]
+}
