@@ -1,8 +1,9 @@
 import ./comparison { compare }
 import ./forecast { forecast }
+import ./model { Model }
 import ./old_scheduler { Front, OldChoice, OldScheduler }
 import ./queue { Queue, Reservation }
-import ./samples { gap_with, machine, running, waiting }
+import ./samples { gap_with, machine, random_queue, running, waiting }
 
 test "a queue with no gap still says why a job waits" {
   queue = Queue {
@@ -89,6 +90,47 @@ test "a favor may bring the old choice back" {
 test "a favor that would leave more cores idle than the old choice changes nothing" {
   queue = queue_with_thesis(5)
   expect report(compare(queue, 100_000, favored: 4)) == report(compare(queue, 100_000))
+}
+
+fn favor_lines(text: Str) -> List<Text> {
+  text.lines().filter(line => line.starts_with("The favor for")).map(line => "{line}")
+}
+
+test "a favored job that's passed over is always told why, truly, however soon the search stops" {
+  set_time_limit(120s)
+  var ruled_out = 0, gave_up = 0
+  for seed in 0..2_000 {
+    queue = random_queue(u64(seed))
+    max_steps = [0, 100, 1_000, 1_000_000][seed % 4]
+    for index, job in queue.waiting {
+      comparison = compare(queue, max_steps, favored: index)
+      lines = favor_lines(report(comparison))
+      expect favor_lines(waiting_answer(comparison, seed % queue.waiting.size)) == lines
+      if not waiting_answer(comparison, index).contains("Other fillers got the room") {
+        expect lines.is_empty()
+        continue
+      }
+
+      opening = "The favor for {job.name} is turned down."
+      if lines == ["{opening} The search reached its limit, and more --effort may help."] {
+        expect max_steps < 1_000_000
+        gave_up += 1
+        continue
+      }
+
+      expect lines == ["{opening} Every choice with it leaves more cores idle than the old one."]
+      gap = comparison.gap
+      others = List
+        .filled_by(queue.waiting.size, at => Size(at))
+        .filter(at => at != index and gap.is_undecided(at))
+        .map(at => queue.waiting[at])
+      fewest_idle = Model(queue, gap.starts, gap.reservation).fewest_idle_with(job, others)
+      expect fewest_idle is some(idle) and idle > comparison.first_fit.idle_cores()
+      ruled_out += 1
+    }
+  }
+
+  expect ruled_out >= 50 and gave_up >= 50  // Otherwise these queues would show too little.
 }
 
 test "a job that starts in turn is told so, as a filler is" {
