@@ -1,7 +1,6 @@
 # Notes
 
 ## Open questions
-- **May a favor leave more cores idle than the old choice?** The ticket for `--favor` sets no limit, but SPEC.md says that the new choice never does (rule 3). The rule is kept: such a job isn't favored, and the report is as it is without the option. Should the report say that the favor was turned down?
 - **What should the report say when a favor costs cores?** "No choice could do better" would break rule 6, and "The search reached its limit" may be untrue. So if the choice without the favor was the best possible, it says "Without the favor, another choice might use up to 2 more cores."
 
 ## Rules that always hold
@@ -16,6 +15,7 @@
 9. At no minute of either play is a machine promised more than it has, and no job starts twice.
 10. Looking further ahead never changes a start that a shorter forecast gave.
 11. Favoring a job changes nothing about the old choice or the old play, nor the reservation and the jobs that start in turn now.
+12. A favor is never turned down in silence, and "Every choice with it leaves more cores idle than the old one" is only said when it's true.
 
 ## Other rules
 - The old scheduler is the stand-in in legacy/, which was written from the spec's description. If it crashes, or reserves minute 0, the whole run stops, and not just that queue.

@@ -76,9 +76,14 @@ With `--forecast`, a job that isn't running also gets its row of the forecast. A
 
     The new choice puts 4 more cores to work. Without the favor, another choice might use up to 2 more cores.
 
-The job may go ahead of older ones that are alike, and may replace an old choice that leaves as many cores idle. **It isn't favored if the best set found with it leaves more cores idle than the old choice.** The report is then just as it is without the option, as it is for a job that starts anyway, is running, has the reserved start or wouldn't fit the gap alone. A queue that has no such job gets an error, and the exit code is 1.
+The job may go ahead of older ones that are alike, and may replace an old choice that leaves as many cores idle. **It isn't favored if the best set found with it leaves more cores idle than the old choice.** The report is then as it is without the option, but for one of these under the line that compares the choices:
 
-`--job` answers by the choice with the favor. In a forecast, the new play favors the job at each minute until it starts, and the old play doesn't. A favor takes a second search with the same effort, so a report takes up to about twice as long.
+    The favor for stats is turned down. Every choice with it leaves more cores idle than the old one.
+    The favor for stats is turned down. The search reached its limit, and more --effort may help.
+
+The option changes nothing now for a job that starts anyway, is running, has the reserved start or wouldn't fit the gap alone. A queue that has no such job gets an error, and the exit code is 1.
+
+`--job` answers by the choice with the favor, and puts that line under the answer for any job that isn't running. In a forecast, the new play favors the job at each minute until it starts, and the old play doesn't. A favor that's turned down at a later minute gets no line. A favor takes a second search with the same effort, so a report takes up to about twice as long.
 
 ## A saved queue
     {
@@ -134,7 +139,7 @@ Jobs start *in turn*, oldest first, until one doesn't fit. That one gets the res
 - Reading a queue, putting its jobs in order of age, and wording the report. test/large.py checks each line of the printed text against the saved queue, for one large queue and 60 small ones.
 - That a forecast starts just what the report would, at each minute in which a job ends, and its idle core-minutes, `after`, `never`, and counts of sooner and later. The plays are compared with a minute-by-minute model, and test/forecast.py rebuilds the printed forecast from the program's own reports.
 - That looking further ahead never changes a start that a shorter forecast gave.
-- That a favored job gets the best set that has it, and is only turned down if that's worse than the old choice. That's compared with trying every set on queues of up to 4 machines, and wider copies have to do as well. A search that reaches its limit may turn down a favor that would have cost nothing, even on 12 machines. The report doesn't say so, and "No choice could do better" doesn't rule it out, since that only counts idle cores. More `--effort` may help.
+- That a favored job gets the best set that has it, and is only turned down if that's worse than the old choice. That's compared with trying every set on queues of up to 4 machines, and wider copies have to do as well. A search that reaches its limit may turn down a favor that would have cost nothing, even on 12 machines. The report then says that more `--effort` may help. "No choice could do better" may stand above that, since it only counts idle cores.
 - That the new play favors the job at each minute, and that the old play is the same with a favor as without.
 - Finding a job by its name, and wording its answer.
 

@@ -9,8 +9,9 @@ pub type Comparison {
   pub readonly gap: Plan,  // The reservation and the jobs that start in turn, with no fillers.
   pub readonly first_fit: Plan,
   pub readonly chosen: Plan,
-  pub readonly fewest_idle: Int,      // No choice can leave fewer cores idle than this.
-  pub readonly favor: Favor? = none,  // None unless favoring a job changed the new choice.
+  pub readonly fewest_idle: Int,          // No choice can leave fewer cores idle than this.
+  pub readonly favor: Favor? = none,      // None unless favoring a job changed the new choice.
+  pub readonly refusal: Refusal? = none,  // None unless a favor was turned down.
 }
   // **Rule 7.** The oldest job that has to wait gets the earliest start that there is.
   claim is_fair(@gap)
@@ -40,6 +41,12 @@ pub type Comparison {
 pub data Favor {
   job: Size,
   cost: Int,  // How many more cores are idle than without it.
+}
+
+// A favor that was turned down, since the best set that was found with the job would break rule 3.
+pub data Refusal {
+  job: Size,
+  is_certain: Bool,  // Every set with the job would. Otherwise the search reached its limit.
 }
 
 spec fn has_start(plan: Plan, job: Size) -> Bool { plan.starts.any(start => start.job == job) }
@@ -101,21 +108,26 @@ fn compare_with(old_choice: OldChoice, queue: Queue, max_steps: Int) -> Comparis
 }
 
 // Makes the new choice again, with the job among the fillers. Returns none if other fillers didn't
-// get its room, or if the best set that's found would break rule 3.
+// get its room. If the best set that's found would break rule 3, the choice stays as it was.
 fn Comparison.favoring(self, job: Size, max_steps: Int) -> Comparison? {
   require job < @gap.queue.waiting.size
 
   // **Rule 11.** The old choice, the reservation and the jobs that start in turn are untouched.
   claim if result is some(favored) { favored.gap == @gap and favored.first_fit == @first_fit }
 
-  // Only a job that was passed over is favored, and then it starts.
+  // Only a job that was passed over is favored. Then it starts, or is turned down at no one's cost.
   spec is_passed_over = @gap.can_start(job) and not has_start(@chosen, job)
+  claim (result is not none) == is_passed_over
   claim if result is some(favored) {
-    is_passed_over and has_start(favored.chosen, job) and favored.favor?.job == job
+    if favored.refusal is some(refusal) {
+      refusal.job == job and favored.chosen == @chosen and favored.favor == @favor
+    } else {
+      has_start(favored.chosen, job) and favored.favor?.job == job
+    }
   }
 
   // A job that the old choice would have started is never turned down.
-  claim if is_passed_over and has_start(@first_fit, job) { result is not none }
+  claim if result is some(favored) and has_start(@first_fit, job) { favored.refusal is none }
 
   proof starts_are_decided(@chosen, job)
   proof starts_are_decided(@first_fit, job)
@@ -123,8 +135,8 @@ fn Comparison.favoring(self, job: Size, max_steps: Int) -> Comparison? {
 
   in_turn = @gap.starts.size
   earlier = [@chosen.starts[in_turn..], @first_fit.starts[in_turn..]]
-  found = @gap.extended(fillers.propose_with(job, @gap, earlier, max_steps))
-    else panic("the search only proposes fillers that fit")
+  proposal = fillers.propose_with(job, @gap, earlier, max_steps)
+  found = @gap.extended(proposal.fillers) else panic("the search only proposes fillers that fit")
   if found.is_undecided(job) { panic("the search keeps the favored job") }
 
   does_old_stand =
@@ -132,10 +144,13 @@ fn Comparison.favoring(self, job: Size, max_steps: Int) -> Comparison? {
   var chosen = if does_old_stand { @first_fit } else { found }
   proof starts_are_decided(chosen, job)
   top_up(edit chosen)
-  if chosen.idle_cores() > @first_fit.idle_cores() { return none }
+  if chosen.idle_cores() > @first_fit.idle_cores() {
+    is_certain = proposal.fewest_idle > @first_fit.idle_cores()
+    return Comparison { ..self, refusal: Refusal { job, is_certain } }
+  }
 
   favor = Favor { job, cost: chosen.idle_cores() - @chosen.idle_cores() }
-  Comparison { ..self, chosen, favor }
+  Comparison { ..self, chosen, favor, refusal: none }
 }
 
 // Starts whatever still fits, which a search that was cut short may have missed.

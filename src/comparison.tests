@@ -333,7 +333,8 @@ test "a favored job gets the best set that has it, unless that's worse than the 
       others = left_waiting(plain.gap).filter(other => other != job)
       fewest_idle = model_of(plain.gap).fewest_idle_with(job, others) else panic("it fits alone")
       favor = favored.favor else {
-        expect favored == plain and (fewest_idle > old_idle or max_steps < plenty)
+        expect favored.refusal?.job == index and Comparison { ..favored, refusal: none } == plain
+        expect fewest_idle > old_idle or max_steps < plenty
         turned_down += 1
         continue
       }

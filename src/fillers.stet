@@ -38,8 +38,9 @@ pub fn propose(gap: Plan, first_fit: [Start], max_steps: Int) -> Proposal {
 }
 
 // Proposes fillers that include the job. The search begins from the `earlier` set of fillers that
-// does best with the job forced into it.
-pub fn propose_with(job: Size, gap: Plan, earlier: [[Start]], max_steps: Int) -> List<Start> {
+// does best with the job forced into it. Its `fewest_idle` is only about the sets that have the
+// job.
+pub fn propose_with(job: Size, gap: Plan, earlier: [[Start]], max_steps: Int) -> Proposal {
   require job < gap.queue.waiting.size, gap.can_start(job), not earlier.is_empty()
 
   // The job is first in the first group, so any set that draws on that group starts it.
@@ -51,8 +52,8 @@ pub fn propose_with(job: Size, gap: Plan, earlier: [[Start]], max_steps: Int) ->
   guesses = earlier
     .map(starts => swapping.force_first(gap.rooms, supplies, as_fillers(starts, candidates)))
     .sorted_by(fillers => -cores_of(fillers, supplies))
-  (best, _) = search(gap.rooms, supplies, guesses[0], max_steps, needs_first: true)
-  as_starts(best, candidates)
+  (best, most_cores) = search(gap.rooms, supplies, guesses[0], max_steps, needs_first: true)
+  Proposal { fillers: as_starts(best, candidates), fewest_idle: gap.idle_cores() - most_cores }
 }
 
 // Returns the best set that it finds, beginning with `guess`, and the most cores that any could

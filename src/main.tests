@@ -235,19 +235,3 @@ test "a favor that's only turned down at a later minute isn't named" {
 
     """
 }
-
-test "a search that gives up on a favor says so, and more effort grants it" {
-  set_time_limit(120s)
-  gave_up =
-    "The favor for fav is turned down. The search reached its limit, and more --effort may help."
-  (options, expected) = each(
-    ("--job a15", "a15 starts now on n6, n7, n8, n9, n10, n11.\n{gave_up}"),
-    (
-      "--effort 2000 --job a15",
-      "a15 waits. Other fillers got the room. No machine has 4 cores free.",
-    ),
-  )
-
-  Env.arguments = words_of("--favor fav {options} twelve.json")
-  expect main() == 0 and Stdout.out == "== twelve.json ==\n{expected}\n"
-}

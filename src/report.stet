@@ -17,7 +17,7 @@ pub fn report(comparison: Comparison) -> Text {
     reservation_line(gap),
     choice("Old choice, first that fits", comparison.first_fit, gap),
     choice(new_title(comparison), comparison.chosen, gap),
-    verdict(comparison),
+    verdict(comparison) + refusal_line(comparison),
     section("Still waiting after the new choice", waiting_rows(comparison)),
     section("Still idle after the new choice", idle_rows(comparison.chosen)),
   ]
@@ -25,8 +25,12 @@ pub fn report(comparison: Comparison) -> Text {
     .join("\n")
 }
 
-// What the new choice does with one waiting job.
 pub fn waiting_answer(comparison: Comparison, job: Size) -> Text {
+  job_line(comparison, job) + refusal_line(comparison)
+}
+
+// What the new choice does with one waiting job.
+fn job_line(comparison: Comparison, job: Size) -> Text {
   plan = comparison.chosen
   waiting = plan.queue.waiting[job]
   if wait_of(comparison, job) is some(wait) {
@@ -101,6 +105,18 @@ fn verdict(comparison: Comparison) -> Text {
   }
 
   "{outcome} The search reached its limit, and another choice might use up to {at_most}.\n"
+}
+
+// It's empty unless a favor was turned down.
+fn refusal_line(comparison: Comparison) -> Text {
+  refusal = comparison.refusal else return ""
+  why = if refusal.is_certain {
+    "Every choice with it leaves more cores idle than the old one."
+  } else {
+    "The search reached its limit, and more --effort may help."
+  }
+
+  "The favor for {comparison.chosen.queue.waiting[refusal.job].name} is turned down. {why}\n"
 }
 
 fn waiting_rows(comparison: Comparison) -> List<List<Text>> {

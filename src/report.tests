@@ -87,9 +87,11 @@ test "a favor may bring the old choice back" {
     """)
 }
 
-test "a favor that would leave more cores idle than the old choice changes nothing" {
+test "a favor that would leave more cores idle than the old choice only adds a line" {
   queue = queue_with_thesis(5)
-  expect report(compare(queue, 100_000, favored: 4)) == report(compare(queue, 100_000))
+  line = "The favor for thesis is turned down. Every choice with it leaves more cores idle than the old one.\n"
+  expect report(compare(queue, 100_000, favored: 4))
+    == report(compare(queue, 100_000)).replace("do better.\n", "do better.\n{line}")
 }
 
 fn favor_lines(text: Str) -> List<Text> {
@@ -99,7 +101,7 @@ fn favor_lines(text: Str) -> List<Text> {
 test "a favored job that's passed over is always told why, truly, however soon the search stops" {
   set_time_limit(120s)
   var ruled_out = 0, gave_up = 0
-  for seed in 0..2_000 {
+  for seed in 0..4_000 {
     queue = random_queue(u64(seed))
     max_steps = [0, 100, 1_000, 1_000_000][seed % 4]
     for index, job in queue.waiting {

@@ -251,7 +251,10 @@ def check_favor(queue, plain, *options):
         return plain
     name = passed_over[-1]
     report = report_on(queue, "--favor", name, *options)
-    if report != plain:
+    refusal = (rf"(?<=\.\n)The favor for {name} is turned down\. (Every choice with it leaves more "
+               r"cores idle than the old one|The search reached its limit, and more --effort may "
+               r"help)\.\n(?=\nStill waiting)")
+    if re.subn(refusal, "", report) != (plain, 1):
         assert report.split("New choice")[0] == plain.split("New choice")[0]  # Rule 11.
         is_best = "No choice could do better" in plain
         check(queue, report, name, check(queue, plain)[1] if is_best else None)
@@ -277,7 +280,7 @@ def main():
     # Otherwise these queues would leave some of the wording unchecked.
     for words in ["Other fillers", "can never run", "Memory is short", "could delay", "only 1 has",
                   "only 2 have", "of that once", "choice stands", "could do better",
-                  "its limit, and", "as many cores idle", "Without the favor"]:
+                  "its limit, and", "as many cores idle", "Without the favor", "turned down"]:
         assert words in all_reports, words
 
 
