@@ -235,3 +235,20 @@ test "a favor that's only turned down at a later minute isn't named" {
 
     """
 }
+
+test "an option that's given twice is a wrong command line" {
+  (arguments, option) = each(
+    ("--favor mesh --favor render --job mesh", "--favor"),
+    ("--job=mesh --forecast 60 --job mesh", "--job"),
+    ("--forecast=60 --forecast=60", "--forecast"),
+    ("--effort 1 quiet.json --effort 2", "--effort"),
+  )
+
+  Env.arguments = words_of("{arguments} friday.json")
+  expect main() == 2 and Stdout.out == "" and Log.lines[0].contains("{option} was given twice")
+}
+
+test "a queue may be named twice" {
+  Env.arguments = ["friday.json", "friday.json"]
+  expect main() == 0 and Stdout.out == "{friday_report.utf8_lossy()}\n{friday_report.utf8_lossy()}"
+}
