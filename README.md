@@ -33,7 +33,7 @@ That prints the file's name, and then:
     Still idle after the new choice:
       n1  4 cores, 48 GB free  only 2 cores, 32 GB of that once genome starts
 
-Name as many queues as you like. It exits with 1 if any couldn't be reported on, 2 for a wrong command line, and 3 if output was lost.
+Name as many queues as you like, but give each option at most once. It exits with 1 if any couldn't be reported on, 2 for a wrong command line, and 3 if output was lost.
 
 ## When each job will start
 `--forecast MINUTES` (1 to 2,147,483,647) plays each queue forward twice, once under each choice. With `--forecast 1440`, the report above is followed by:

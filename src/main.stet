@@ -82,7 +82,7 @@ fn complain(exit_code: u8, message: Str) -> u8 {
 }
 
 fn main() -> u8 {
-  options = cli.read<Options>("idle-nodes") catch e { return cli.report(e) }
+  options = cli.read<Options>("idle-nodes", reject_repeats: true) catch e { return cli.report(e) }
   var exit_code: u8 = 0, separator = ""
   for file in options.queues {
     text = report_on(file, options) catch e {
