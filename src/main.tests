@@ -252,3 +252,15 @@ test "a queue may be named twice" {
   Env.arguments = ["friday.json", "friday.json"]
   expect main() == 0 and Stdout.out == "{friday_report.utf8_lossy()}\n{friday_report.utf8_lossy()}"
 }
+
+test "one job's forecast may look as far ahead as there are minutes" {
+  Env.arguments = words_of("--job fluid --forecast 2147483647 friday.json")
+  expect main() == 0 and Stdout.out == """
+    == friday.json ==
+    fluid starts now on n2, n3.
+
+    Forecast for 35791394h 7m, if no jobs arrive and each uses its whole limit:
+      fluid  old in 13h 30m  new now  on n2, n3
+
+    """
+}
