@@ -1,7 +1,8 @@
 // These tests run the real main, and the real C code, with a simulated disk.
 import system { FakeDisk, FakeEnv, FakeLog, FakeStdout }
 import ./old_scheduler { Front, OldChoice, OldScheduler }
-import ./queue { Reservation, Start }
+import ./queue { Amount, Reservation, Start }
+import ./samples { random_queue }
 
 const friday: [u8] = embed "../examples/friday.json"
 const friday_report: [u8] = embed "../examples/friday.txt"
@@ -263,4 +264,64 @@ test "one job's forecast may look as far ahead as there are minutes" {
       fluid  old in 13h 30m  new now  on n2, n3
 
     """
+}
+
+fn saved(queue: Queue) -> List<u8> {
+  machines = queue.machines.map(each => "\{\"name\": \"{each.name}\", {fields(each.capacity)}}")
+  running = List.filled_by(queue.running.size, at => {
+    job = queue.running[at]
+    on = job.machines.map(machine => "\"{queue.machines[machine].name}\"").join(", ")
+    "\{\"name\": \"r{at}\", \"on\": [{on}], {fields(job.need)}, \"minutes_left\": {job.minutes_left}}"
+  })
+
+  waiting = queue.waiting.map(job => {
+    times = "\"limit_minutes\": {job.time_limit}, \"waited_minutes\": 0"
+    "\{\"name\": \"{job.name}\", \"machines\": {job.machine_count}, {fields(job.need)}, {times}}"
+  })
+
+  concat([
+    "\{\"machines\": [{machines.join(", ")}], ",
+    "\"running\": [{running.join(", ")}], \"waiting\": [{waiting.join(", ")}]}",
+  ])
+}
+
+fn fields(amount: Amount) -> Text { "\"cores\": {amount.cores}, \"memory_mb\": {amount.memory}" }
+
+// Returns what's printed for queue.json, and how many times the old scheduler was asked.
+fn run_with(options: Str) -> (Text, Int) {
+  (printed, asked) = (Stdout.out.size, OldScheduler.schedule.calls.size)
+  Env.arguments = words_of("--effort 1 {options} queue.json")
+  expect main() == 0
+  (Stdout.out[printed..].utf8_lossy(), OldScheduler.schedule.calls.size - asked)
+}
+
+fn row_for(name: Str, text: Str) -> List<Text> {
+  words_of(
+    text.lines().last_where(line => line.starts_with("  {name} ")) else panic("it has a row")
+  )
+}
+
+test "one job gets the whole forecast's row, for no more work than it takes to reach its start" {
+  set_time_limit(120s)
+  var never_runs = 0, saved_work = 0
+  for seed in 0..100 {
+    queue = random_queue(u64(seed), max_jobs: 12)
+    Fs.files["queue.json"] = saved(queue)
+    favor = if seed % 2 == 0 { "" } else { "--favor {queue.waiting[queue.waiting.size / 2].name}" }
+    ahead = if seed % 5 == 0 { 4 } else { 59 }
+    (whole, asked_for_all) = run_with("{favor} --forecast {ahead}")
+    for job in queue.waiting {
+      (alone, asked) = run_with("{favor} --forecast {ahead} --job {job.name}")
+      row = row_for(job.name, alone)
+      expect row == row_for(job.name, whole)
+      if row.has("later") { continue }
+
+      minutes = row.filter_map(word => word.strip_suffix("m")?.to_int()).max() else 1
+      shortest = if row.has("never") { "--job {job.name}" } else { "--forecast {minutes}" }
+      expect asked <= run_with("{favor} {shortest}").1
+      if row.has("never") { never_runs += 1 } else if asked < asked_for_all { saved_work += 1 }
+    }
+  }
+
+  expect never_runs >= 30 and saved_work >= 200  // Otherwise these queues would show too little.
 }
