@@ -16,6 +16,7 @@
 10. Looking further ahead never changes a start that a shorter forecast gave.
 11. Favoring a job changes nothing about the old choice or the old play, nor the reservation and the jobs that start in turn now.
 12. A favor is never turned down in silence, and "Every choice with it leaves more cores idle than the old one" is only said when it's true.
+13. A job's row under `--job` is the one that the whole forecast gives it, but for spacing.
 
 ## Other rules
 - The old scheduler is the stand-in in legacy/, which was written from the spec's description. If it crashes, or reserves minute 0, the whole run stops, and not just that queue.
@@ -37,7 +38,7 @@
 ## Forecasts and single jobs
 - In each play, jobs start at minute 0 and at each minute in which a job ends, up to and including the last. What starts, and where, is what the report on the queue as it then stands would start under that choice. Waiting jobs keep their order of age.
 - Minute 0 has the effort given. Later minutes have a hundredth of it, rounded down, and at least 1.
-- If the old scheduler's answer is wrong at any minute of either play, the queue gets an error, and nothing else. A play stops asking it once no job that could run is waiting.
+- If the old scheduler's answer is wrong at any minute of either play, the queue gets an error, and nothing else. A play stops asking it once no job that could run is waiting. With `--job`, it also stops once that job has started, or after minute 0 if the job can never run.
 - `after` names the jobs that end in that minute on any of the job's machines: running jobs as listed, then the others oldest first. If there are none, which takes an old scheduler that moves its reservation, `after` is left out.
 - Idle core-minutes count from 0 to the forecast's end, only while some job that could run is waiting. They're exact, however large.
 - For sooner and later, `later` comes after every time. A job that's `later` in both plays counts as neither.

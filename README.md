@@ -64,7 +64,7 @@ The two plays part ways, and each choice only looks at its own minute, so the ne
     mesh waits. Other fillers got the room. No machine has 10 cores free.
     climate is running, with 1h 30m left.
 
-With `--forecast`, a job that isn't running also gets its row of the forecast. A queue that has no such job gets an error, and the exit code is 1. For a name that begins with a dash, write `--job=NAME`.
+With `--forecast`, a job that isn't running also gets its row of the forecast. Each play stops when that job starts, or at once if it can never run, so it costs nothing to look further ahead than you need. A queue that has no such job gets an error, and the exit code is 1. For a name that begins with a dash, write `--job=NAME`.
 
 ## Favoring a job
 `--favor NAME` puts in a word for a job that would be told "Other fillers got the room." The new choice is made again with that job among the fillers, on any machines, and the rest are picked around it. With `--favor mesh`, the report above has:
@@ -138,7 +138,7 @@ Jobs start *in turn*, oldest first, until one doesn't fit. That one gets the res
 - That of jobs that are alike, a favored one and then the oldest start first, and that the largest numbers don't overflow.
 - Reading a queue, putting its jobs in order of age, and wording the report. test/large.py checks each line of the printed text against the saved queue, for one large queue and 60 small ones.
 - That a forecast starts just what the report would, at each minute in which a job ends, and its idle core-minutes, `after`, `never`, and counts of sooner and later. The plays are compared with a minute-by-minute model, and test/forecast.py rebuilds the printed forecast from the program's own reports.
-- That looking further ahead never changes a start that a shorter forecast gave.
+- That looking further ahead never changes a start that a shorter forecast gave, and that a job's row under `--job` is the one that the whole forecast gives it.
 - That a favored job gets the best set that has it, and is only turned down if that's worse than the old choice. That's compared with trying every set on queues of up to 4 machines, and wider copies have to do as well. A search that reaches its limit may turn down a favor that would have cost nothing, even on 12 machines. The report then says that more `--effort` may help. "No choice could do better" may stand above that, since it only counts idle cores.
 - That the new play favors the job at each minute, and that the old play is the same with a favor as without.
 - Finding a job by its name, and wording its answer.

@@ -2,7 +2,8 @@
 // limit. Here a time is a number of minutes from when the queue was saved.
 import ./comparison { Comparison, compare }
 import ./fairness {
-  could_ever_run, due_job_is_served, is_due, is_fair, ready_beside, reserved_job_is_due,
+  could_ever_run, due_job_is_served, fits_when_empty, is_due, is_fair, ready_beside,
+  reserved_job_is_due,
 }
 import ./plan { Plan, never_overbooked }
 import ./promises {
@@ -15,25 +16,29 @@ part proofs/playing, proofs/reserving
 pub data Forecast { minutes: Positive, first_fit: Play, chosen: Play }
 
 // `now` decides minute 0, and the search has `max_steps` at each later minute. At those, the
-// new play favors the `favored` job, which is a position in the saved queue's waiting jobs.
+// new play favors the `favored` job, which is a position in the saved queue's waiting jobs. So is
+// `watched`. If it's given, each play stops once that job's outcome is known, and so is only of use
+// for that job.
 pub fn forecast(
   now: Comparison,
   minutes: Positive,
   max_steps: Int,
   favored: Size? = none,
+  watched: Size? = none,
 ) -> Forecast {
   claim if succeeds {
     result.first_fit.queue == now.gap.queue and result.chosen.queue == now.gap.queue
   }
 
   claim if succeeds {
-    result.first_fit.keeps_promises(now, minutes) and result.chosen.keeps_promises(now, minutes)
+    result.first_fit.keeps_promises(now, minutes, watched)
+      and result.chosen.keeps_promises(now, minutes, watched)
   }
 
   Forecast {
     minutes,
-    first_fit: play_out(now, :first_fit, minutes, max_steps: 0),  // It has no use for a search.
-    chosen: play_out(now, :chosen, minutes, max_steps, favored),
+    first_fit: play_out(now, :first_fit, minutes, watched, max_steps: 0),  // It needs no search.
+    chosen: play_out(now, :chosen, minutes, watched, max_steps, favored),
   }
 }
 
@@ -71,10 +76,11 @@ pub type Play {
   claim every promise in @promises { is_on_course(promise, @queue, @starts, @minute) }
 
 // **Rule 8.** A job that's given a reserved start, now or later, starts at that very minute. If
-// that's beyond the forecast, it doesn't start.
-spec fn Play.keeps_promises(self, now: Comparison, minutes: Int) -> Bool {
+// that's beyond the play's end, it doesn't start.
+spec fn Play.keeps_promises(self, now: Comparison, minutes: Int, watched: Size?) -> Bool {
+  end = if watched is some(job) and @is_settled(job) { @minute } else { minutes }
   @has_promised(now.gap.reservation) and every promise in @promises {
-    if promise.at <= minutes {
+    if promise.at <= end {
       @starts.any(start => start.job == promise.job and start.at == promise.at)
     } else {
       not @starts.any(start => start.job == promise.job)
@@ -130,11 +136,12 @@ fn play_out(
   now: Comparison,
   choice: Choice,
   minutes: Positive,
+  watched: Size?,
   max_steps: Int,
   favored: Size? = none,
 ) -> Play {
   claim if succeeds {
-    result.queue == now.gap.queue and result.keeps_promises(now, minutes)
+    result.queue == now.gap.queue and result.keeps_promises(now, minutes, watched)
   }
 
   var plan = choice.plan_in(now), play = Play(plan), minute: Count = 0
@@ -152,6 +159,7 @@ fn play_out(
 
     play.follow(plan, minute, proof_only(gap))
     prove play.has_promised(now.gap.reservation)
+    if watched is some(job) and play.is_settled(job) { return play }
 
     // Without a reservation, every job that could ever run has started.
     reserved = plan.reservation else return play
@@ -208,6 +216,11 @@ fn Play.queue_at(self, minute: Count) -> Queue {
 
 // Where a job of the saved queue is in the queue as it stands. It's none once the job has started.
 fn Play.place_in_line(self, job: Size?) -> Size? { @waiting.find(try job) }
+
+// Whether the job has started, or never can. No later minute could change what becomes of it.
+fn Play.is_settled(self, job: Size) -> Bool {
+  not @waiting.has(job) or not fits_when_empty(@queue, job)
+}
 
 // Starts the jobs of a plan for the queue as it stands at this minute.
 fn Play.follow(edit self, plan: Plan, minute: Count, gap: ProofOnly<Plan>) {

@@ -2,18 +2,18 @@
 part of report
 
 pub fn forecast_report(ahead: Forecast) -> Text {
-  (first_fit, chosen) = (outcomes(ahead.first_fit), outcomes(ahead.chosen))
-  jobs = List.filled_by(chosen.size, job => Size(job))
+  jobs = List.filled_by(ahead.chosen.queue.waiting.size, job => Size(job))
+  (first_fit, chosen) = (outcomes(ahead.first_fit, jobs), outcomes(ahead.chosen, jobs))
   sooner = jobs.count(job => chosen[job].is_before(first_fit[job])).with_noun("job")
   later = jobs.count(job => first_fit[job].is_before(chosen[job])).with_noun("job")
-  "{forecast_title(ahead)}{indented(forecast_rows(ahead))}\n"
+  "{forecast_title(ahead)}{indented(forecast_rows(ahead, jobs))}\n"
     + totals("Old choice", ahead.first_fit)
     + totals("New choice", ahead.chosen)
     + "The new choice starts {sooner} sooner and {later} later.\n"
 }
 
 pub fn job_forecast(ahead: Forecast, job: Size) -> Text {
-  "{forecast_title(ahead)}{indented([forecast_rows(ahead)[job]])}"
+  "{forecast_title(ahead)}{indented(forecast_rows(ahead, [job]))}"
 }
 
 fn forecast_title(ahead: Forecast) -> Text {
@@ -29,13 +29,12 @@ fn totals(title: Str, play: Play) -> Text {
 // What becomes of a waiting job in one play.
 type Outcome = starts(TimedStart) | later | too_large
 
-fn outcomes(play: Play) -> List<Outcome> {
-  var by_job = List.filled_by(play.queue.waiting.size, job => {
+fn outcomes(play: Play, jobs: [Size]) -> List<Outcome> {
+  by_job = Map.of(play.starts, start => (start.job, start))
+  jobs.map(job => {
+    if by_job.get(job) is some(start) { return Outcome.starts(start) }
     if fits_when_empty(play.queue, job) { Outcome.later } else { Outcome.too_large }
   })
-
-  for start in play.starts { by_job[start.job] = :starts(start) }
-  by_job
 }
 
 fn Outcome.is_before(self, other: Outcome) -> Bool {
@@ -52,17 +51,17 @@ fn Outcome.when(self) -> Text {
   }
 }
 
-fn forecast_rows(ahead: Forecast) -> List<List<Text>> {
+fn forecast_rows(ahead: Forecast, jobs: [Size]) -> List<List<Text>> {
   queue = ahead.chosen.queue
-  (first_fit, chosen) = (outcomes(ahead.first_fit), outcomes(ahead.chosen))
+  (first_fit, chosen) = (outcomes(ahead.first_fit, jobs), outcomes(ahead.chosen, jobs))
   endings = Endings(ahead.chosen)
-  List.filled_by(queue.waiting.size, job => {
+  List.filled_by(jobs.size, at => {
     cells: List<Text> = [
-      queue.waiting[job].name,
-      "old {first_fit[job].when()}",
-      "new {chosen[job].when()}",
+      queue.waiting[jobs[at]].name,
+      "old {first_fit[at].when()}",
+      "new {chosen[at].when()}",
     ]
-    :starts(start) = chosen[job] else return cells
+    :starts(start) = chosen[at] else return cells
     ended = endings.just_before(start)
     after = if ended.is_empty() { "" } else { " after {ended.join(", ")}" }
     cells + ["on {names(queue, start.machines)}{after}"]

@@ -52,9 +52,9 @@ fn Options.favored_in(self, queue: Queue) -> Size? {
 }
 
 // Returns none unless a forecast was asked for.
-fn Options.forecast_from(self, now: Comparison) -> Forecast? {
-  later_effort = max(@effort / 100, 1)
-  forecast(now, try @forecast, later_effort * steps_per_effort, @favored_in(now.gap.queue))
+fn Options.forecast_from(self, now: Comparison, watched: Size? = none) -> Forecast? {
+  later_steps = max(@effort / 100, 1) * steps_per_effort
+  forecast(now, try @forecast, later_steps, @favored_in(now.gap.queue), watched)
 }
 
 fn report_on(file: cli.File, options: Options) -> Text {
@@ -73,7 +73,7 @@ fn answer_for(name: Str, queue: Queue, options: Options) -> Text {
 
   job = queue.waiting.find_where(job => job.name == name) else panic("the names were checked")
   now = compare(queue, options.max_steps(), options.favored_in(queue))
-  ahead = options.forecast_from(now) else return waiting_answer(now, job)
+  ahead = options.forecast_from(now, watched: job) else return waiting_answer(now, job)
   "{waiting_answer(now, job)}\n{job_forecast(ahead, job)}"
 }
 
