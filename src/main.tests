@@ -325,3 +325,8 @@ test "one job gets the whole forecast's row, for no more work than it takes to r
 
   expect never_runs >= 30 and saved_work >= 200  // Otherwise these queues would show too little.
 }
+
+test "three wide jobs that fill 64 uneven machines all start" {
+  Env.arguments = ["uneven.json"]
+  expect main() == 0 and Stdout.out == Fs.files["uneven.txt"].utf8_lossy()
+}
