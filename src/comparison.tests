@@ -303,6 +303,53 @@ test "jobs that each fill a machine replace one that part-fills most of them" {
   expect comparison.chosen.idle_cores() == 0
 }
 
+// A few wide jobs are put on machines at random, and each machine is left with just the room that
+// they take, now and after the gap. So they fit together, leave no core idle, and can hardly move.
+fn queue_with_exact_fit(seed: u64, machine_count: Size, job_count: Int) -> Queue {
+  var rng = random.new(seed), machines = List.filled_by(machine_count, at => Size(at))
+  var taken = List.filled(machine_count, Amount { cores: 0, memory: 0 })
+  var lasting = List.filled(machine_count, 0)
+  large = waiting("large", 200, 0, 9, machine_count)
+  var queue = Queue { machines: [], running: [], waiting: [large] }
+  for _ in 0..job_count {
+    width = rng.between(machine_count / 4, machine_count * 3 / 4)
+    limit = if rng.chance(0.25) { 61 } else { 60 }
+    job = waiting("job", 2 * rng.between(1, 6), 4 * rng.between(1, 8), limit, width)
+    queue.waiting.push(job)
+    rng.shuffle(edit machines)
+    for at in machines[..width] {
+      taken[at] = taken[at].plus(job.need)
+      if limit > 60 { lasting[at] += job.need.cores }
+    }
+  }
+
+  for at in 0..machine_count {
+    queue.machines.push(machine("n{at}", 400, taken[at].memory))
+    queue.running.push(running([at], 200 - lasting[at], 0, 600))
+    queue.running.push(running([at], 200 + lasting[at] - taken[at].cores, 0, 60))
+  }
+
+  queue
+}
+
+test "a few wide jobs that fit uneven machines together are found, even among others" {
+  set_time_limit(120s)
+  var improved = 0
+  for seed in 0..60 {
+    machine_count = [24, 32, 64, 200][seed % 4]
+    var queue = queue_with_exact_fit(u64(seed), machine_count, 3 + seed % 3)
+    for other in 0..seed % 5 {
+      queue.waiting.insert(1, waiting("other", 3 + 2 * other, 10, 60, machine_count / (other + 2)))
+    }
+
+    comparison = compare(queue, 20 * plenty)
+    expect comparison.chosen.idle_cores() == 0 and comparison.is_best_possible()
+    if comparison.first_fit.idle_cores() > 0 { improved += 1 }
+  }
+
+  expect improved >= 40  // Otherwise these queues would be too easy to show anything.
+}
+
 fn favoring_last(jobs: [WaitingJob]) -> List<Text> {
   started_names(compare(gap_with(jobs), plenty, favored: jobs.size).chosen).sorted()
 }
