@@ -98,6 +98,8 @@ A job's cores and memory are for each of its machines, and a waiting job's `mach
 ## How good the choice is
 The best set is the one that leaves the fewest cores idle. Finding it is a knapsack problem, so the search has a limit, which `--effort N` sets (200 by default). The report says either that no choice could do better, or how many more cores one might use at most. With 8 machines it's usually the former. A generated queue of 2,000 machines and 20,000 jobs takes 2 or 3 seconds, and goes from 8,641 idle cores to 692. One of 10,000 machines and 100,000 jobs takes 13 to 23 seconds and about 85 MB.
 
+**The search can still miss a set of wide jobs on unevenly filled machines.** If one of the ten largest jobs that fit the gap takes five machines or more, it tries sets of those ten, and places each set's jobs together. That found every exact fit of 3 to 8 jobs in some 700 generated queues. But it may not find a placement that exists, and it doesn't help if the best set needs a job beyond those ten, or only wins with smaller jobs added. With more than ten wide jobs waiting, it missed about half of the exact fits. The report then says that the search reached its limit, and more effort doesn't always help.
+
 ## How sure it is
 Jobs start *in turn*, oldest first, until one doesn't fit. That one gets the reserved start, and the *gap* is the room that's left for fillers.
 
@@ -133,7 +135,7 @@ Jobs start *in turn*, oldest first, until one doesn't fit. That one gets the res
 
 **Only tested:**
 - That the C code's answers pass those checks, and that its fillers are the first that fit. It's compared with a minute-by-minute model.
-- That the search does find the best set, and says so, when it has enough steps. That's compared with trying every set, on thousands of queues of up to 4 machines. Copies of those queues that are up to 40 times as wide have to do as well. On larger ones, N may be well above what could really be gained.
+- That the search does find the best set, and says so, when it has enough steps. That's compared with trying every set, on thousands of queues of up to 4 machines. Copies of those queues that are up to 40 times as wide have to do as well. Random exact fits of 3 to 5 wide jobs on up to 200 uneven machines have to be found. On larger queues, N may be well above what could really be gained.
 - Which reason is given when several are true, such as that a job which can never run is told so.
 - That of jobs that are alike, a favored one and then the oldest start first, and that the largest numbers don't overflow.
 - Reading a queue, putting its jobs in order of age, and wording the report. test/large.py checks each line of the printed text against the saved queue, for one large queue and 60 small ones.
@@ -149,8 +151,8 @@ Jobs start *in turn*, oldest first, until one doesn't fit. That one gets the res
 | legacy/, src/old_scheduler | The old scheduler in C, and the calls to it. It's a stand-in: see NOTES.md. |
 | src/promises, plan | What a schedule promises, and the type that can't break the rules |
 | src/fairness | The check that the old scheduler was fair to the oldest job |
-| src/fillers, packing, repacking, swapping, ceiling | The search |
-| src/placements, src/proofs/ | Why no set beats the search's limit. Repacking and swapping have no proofs, so they can be tuned freely. |
+| src/fillers, packing, repacking, sharing, swapping, ceiling | The search |
+| src/placements, src/proofs/ | Why no set beats the search's limit. Repacking, sharing and swapping have no proofs, so they can be tuned freely. |
 | src/comparison, reasons | Both choices, the favor, and why a job waits |
 | src/forecast | Playing a queue forward. src/proofs/playing, reserving and dates say why it keeps its rules. |
 | src/queue_file, report, forecast_report, main | Input and output |

@@ -10,6 +10,7 @@ import ./plan { Plan, Room, idle_in }
 import ./promises { started_load }
 import ./queue { Amount, Start }
 import ./repacking
+import ./sharing
 import ./swapping
 
 part proofs/fillers
@@ -71,12 +72,16 @@ fn search(
 
   var steps = max_steps / 2
   var best = repacking.improve(rooms, supplies, guess, edit steps, needs_first)
-  cores = cores_of(best, supplies)
   var most_cores = ceiling.most_cores(rooms, supplies, max_steps / 4)
+
+  // Most queues have no use for sharing, and leave its steps to the next search.
+  var shared_steps = max_steps / 16
+  best = sharing.improve(rooms, supplies, best, most_cores, edit shared_steps, needs_first)
+  cores = cores_of(best, supplies)
 
   // A search of the whole cluster settles it, if that can finish.
   if cores < most_cores {
-    steps += max_steps / 8
+    steps += shared_steps + max_steps / 16
     outcome = packing.pack(rooms, supplies, cores, edit steps, needs_first)
     if outcome.fillers is some(better) { best = better }
     if outcome.is_finished { most_cores = outcome.cores }
