@@ -118,16 +118,18 @@ Jobs start *in turn*, oldest first, until one doesn't fit. That one gets the res
 **Proved** of making a choice again with a favor:
 - The old choice, the reservation and the jobs that start in turn stay as they were.
 - Only a job that would have fitted the gap alone, and was left waiting, is favored.
-- Such a job is never turned down if the old choice starts it. Whether any other favor is granted is only tested, and so is that `--favor` reaches the job that it names.
+- Such a job either starts, or is said to be turned down and still waits. It's never turned down if the old choice starts it.
+- "Every choice with it leaves more cores idle than the old one" is only said when it's true, at any effort.
+- Whether any other favor is granted is only tested. So is that a search which finishes gives that reason and not the other, and that `--favor` reaches the job that it names.
 
 **Proved** of both plays of a forecast, with a favor or without:
-- A job that's given a reserved start, at minute 0 or later, starts at that very minute. If that's beyond the forecast, it doesn't start within it.
+- A job that's given a reserved start, at minute 0 or later, starts at that very minute. If that's beyond the forecast, it doesn't start within it. With `--job`, this goes for the minutes that are played.
 - At no minute is a machine promised more cores or memory than it has.
 - No job starts twice, and each gets as many different machines as it asked for.
 
 **Where the proofs stop.**
 - They begin with the queue as it was read, with its oldest job first, and end with the values that the report puts into words.
-- The reservation, and the jobs that start in turn, stay on the machines that the old scheduler gave them. The earliest start, "could delay" and "No choice could do better" all take those machines as given. Other machines might allow a sooner start, or fewer idle cores.
+- The reservation, and the jobs that start in turn, stay on the machines that the old scheduler gave them. The earliest start, "could delay", "No choice could do better" and "Every choice with it" all take those machines as given. Other machines might allow a sooner start, or fewer idle cores.
 - Idle cores are counted now. The new choice may leave more idle a minute later.
 - They don't say that a report is always produced. A panic or an error would break none of them.
 

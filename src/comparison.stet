@@ -31,6 +31,14 @@ pub type Comparison {
   // A job that's said to be favored does start.
   claim if @favor is some(favor) { has_start(@chosen, favor.job) }
 
+  // **Rule 12.** A job that's turned down does wait. If that's called certain, then every choice
+  // with the job leaves more cores idle than the old one.
+  claim if @refusal is some(refusal) {
+    not has_start(@chosen, refusal.job)
+      and (not refusal.is_certain
+        or @gap.leaves_at_least_with(refusal.job, idle_in(@first_fit.rooms) + 1))
+  }
+
   // **Rule 5.** No job waits when there is still room to start it.
   claim every job in 0..@chosen.queue.waiting.size { not @chosen.can_start(job) }
 
@@ -76,6 +84,12 @@ pub table OldSchedulerFault | message: Str {
 // `favored` is a position in the queue's list of waiting jobs.
 pub fn compare(queue: Queue, max_steps: Int, favored: Size? = none) -> Comparison {
   claim if succeeds { result.gap.queue.value == queue }
+
+  // **Rule 12.** A favored job that would have fitted the gap alone starts, or else gets a
+  // refusal.
+  claim if succeeds and favored is some(job) and result.gap.can_start(job) {
+    has_start(result.chosen, job) or result.refusal?.job == job
+  }
 
   plain = compare_with(OldScheduler.schedule(queue), queue, max_steps)
   job = favored else return plain

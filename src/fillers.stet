@@ -3,8 +3,8 @@
 import ./ceiling
 import ./packing { Filler, Shape, Supply }
 import ./placements {
-  Measure, Placement, Rival, are_among, cores_used, fit_in, is_ceiling, load, needs_as_many_rooms,
-  space, stays_under, total_by_machine,
+  Measure, Placement, Rival, are_among, cores_used, counts, fit_in, holds_for_fewer, is_ceiling_for,
+  load, needs_as_many_rooms, space, stays_under, total_by_machine,
 }
 import ./plan { Plan, Room, idle_in }
 import ./promises { started_load }
@@ -32,7 +32,7 @@ pub fn propose(gap: Plan, first_fit: [Start], max_steps: Int) -> Proposal {
   prove every plan: Plan {
     if plan.builds_on(gap) { idle_in(gap.rooms) - most_cores <= idle_in(plan.rooms) }
   } by {
-    stays_above(gap, plan, candidates, supplies, most_cores)
+    stays_above(gap, plan, candidates, supplies, most_cores, false)
   }
 
   Proposal { fillers: as_starts(best, candidates), fewest_idle: gap.idle_cores() - most_cores }
@@ -43,17 +43,25 @@ pub fn propose(gap: Plan, first_fit: [Start], max_steps: Int) -> Proposal {
 // job.
 pub fn propose_with(job: Size, gap: Plan, earlier: [[Start]], max_steps: Int) -> Proposal {
   require job < gap.queue.waiting.size, gap.can_start(job), not earlier.is_empty()
+  claim gap.leaves_at_least_with(job, result.fewest_idle)
 
-  // The job is first in the first group, so any set that draws on that group starts it.
-  var candidates = candidates_for(gap)
-  candidates.sort_by(group => group.shape != shape_of(gap, job))
-  candidates[0].jobs.sort_by(other => other != job)
+  candidates = candidates_favoring(job, gap)
   supplies = candidates.map(group => Supply { shape: group.shape, count: group.jobs.size })
 
   guesses = earlier
     .map(starts => swapping.force_first(gap.rooms, supplies, as_fillers(starts, candidates)))
     .sorted_by(fillers => -cores_of(fillers, supplies))
   (best, most_cores) = search(gap.rooms, supplies, guesses[0], max_steps, needs_first: true)
+
+  prove every plan: Plan {
+    if plan.builds_on(gap) and plan.starts.any(start => start.job == job) {
+      idle_in(gap.rooms) - most_cores <= idle_in(plan.rooms)
+    }
+  } by {
+    draws_on_first(gap, plan, candidates, job)
+    stays_above(gap, plan, candidates, supplies, most_cores, true)
+  }
+
   Proposal { fillers: as_starts(best, candidates), fewest_idle: gap.idle_cores() - most_cores }
 }
 
@@ -66,13 +74,12 @@ fn search(
   max_steps: Int,
   needs_first: Bool,
 ) -> (List<Filler>, Int) {
-  claim if not needs_first {
-    is_ceiling(rooms, supplies, result.1) and result.1 <= idle_in(rooms)
-  }
+  claim is_ceiling_for(rooms, supplies, result.1, needs_first) and result.1 <= idle_in(rooms)
 
   var steps = max_steps / 2
   var best = repacking.improve(rooms, supplies, guess, edit steps, needs_first)
   var most_cores = ceiling.most_cores(rooms, supplies, max_steps / 4)
+  proof holds_for_fewer(rooms, supplies, most_cores, needs_first)
 
   // Most queues have no use for sharing, and leave its steps to the next search.
   var shared_steps = max_steps / 16
@@ -109,7 +116,7 @@ fn shape_of(gap: Plan, job: Size) -> Shape {
 }
 
 fn candidates_for(gap: Plan) -> List<Candidates> {
-  claim offers_all(result, gap)
+  claim offers_all(result, gap) and result.all_distinct(group => group.shape)
 
   var by_shape = Map<Shape, List<Size>>()
   for job in 0..gap.queue.waiting.size {
@@ -126,6 +133,17 @@ fn candidates_for(gap: Plan) -> List<Candidates> {
   by_shape
     .map((shape, jobs) => Candidates { shape, jobs })
     .sorted_by(group => (-group.shape.cores(), group.shape.need.memory))
+}
+
+// The job is first in the first group, so any set that draws on that group starts it.
+fn candidates_favoring(job: Size, gap: Plan) -> List<Candidates> {
+  require job < gap.queue.waiting.size, gap.can_start(job)
+  claim offers_all(result, gap) and result.size > 0 and offers(result[0], gap, job)
+
+  var candidates = candidates_for(gap)
+  candidates.sort_by(group => group.shape != shape_of(gap, job))
+  candidates[0].jobs.sort_by(other => other != job)
+  candidates
 }
 
 fn as_fillers(starts: [Start], candidates: [Candidates]) -> List<Filler> {

@@ -3,9 +3,9 @@
 // A piece is one job's share of one machine. The search adds pieces in order of shape and then of
 // machine, and backs out when what's left can't beat the best set so far.
 import ./placements {
-  Measure, Placement, Rival, come_from, cores_used, fit_in, fits_alone, fits_when_moved,
-  fits_without, is_ceiling, is_packing, load, moved, needs_as_many_rooms, total, total_by_machine,
-  uses_only_idle, without_machine,
+  Measure, Placement, Rival, come_from, cores_used, counts, fit_in, fits_alone, fits_when_moved,
+  fits_without, is_ceiling_for, is_packing, load, moved, needs_as_many_rooms, total,
+  total_by_machine, uses_only_idle, without_machine,
 }
 import ./plan { Room, idle_in }
 import ./queue { Amount, Need, Positive }
@@ -38,9 +38,9 @@ pub fn pack(
   edit steps: Int,
   needs_first: Bool = false,
 ) -> Outcome {
-  // A search of every set that finishes has missed no better one.
-  claim if result.is_finished and to_beat >= 0 and not needs_first {
-    is_ceiling(rooms, supplies, result.cores)
+  // A search that finishes has missed no better set.
+  claim if result.is_finished and to_beat >= 0 {
+    is_ceiling_for(rooms, supplies, result.cores, needs_first)
   }
 
   claim to_beat <= result.cores <= max(to_beat, idle_in(rooms))
@@ -81,9 +81,13 @@ type Search {
 fn Search.new(given: [Room], supplies: [Supply], to_beat: Int, steps: Int) -> Search {
   claim result.is_on_path() and result.pieces.is_empty() and result.best_cores == to_beat
   claim result.root.cores == 0 and result.root.first == Piece { kind: 0, room: 0 }
-  claim result.root.idle == idle_in(given)
+  claim result.root.idle == idle_in(given) and are_in_order(result.root.kinds)
   claim every bar: Int {
-    if is_settled(result.root, bar) { is_ceiling(given, supplies, bar) }
+    every needs_first: Bool {
+      if is_searched(result.root, bar, needs_first) {
+        is_ceiling_for(given, supplies, bar, needs_first)
+      }
+    }
   }
 
   // With the tightest room first, large rooms are saved for large jobs, and equal ones are
@@ -98,7 +102,7 @@ fn Search.new(given: [Room], supplies: [Supply], to_beat: Int, steps: Int) -> Se
   idle = rooms.sum(room => room.now.cores)
   var kinds = List<Kind>()
   for supply, each in supplies {
-    invariant are_kinds_of(kinds, supplies, supply, rooms)
+    invariant are_kinds_of(kinds, supplies, supply, rooms) and are_in_order(kinds)
 
     shape = each.shape
     if each.count == 0 or shape.machine_count > rooms.size { continue }
@@ -114,9 +118,13 @@ fn Search.new(given: [Room], supplies: [Supply], to_beat: Int, steps: Int) -> Se
   }
 
   prove every bar: Int {
-    if is_settled(root_of(rooms, kinds), bar) { is_ceiling(given, supplies, bar) }
+    every needs_first: Bool {
+      if is_searched(root_of(rooms, kinds), bar, needs_first) {
+        is_ceiling_for(given, supplies, bar, needs_first)
+      }
+    }
   } by {
-    nothing_is_left_out(given, supplies, machines, rooms, kinds, bar)
+    nothing_is_left_out(given, supplies, machines, rooms, kinds, bar, needs_first)
   }
 
   rests = summarize(kinds, idle)
@@ -171,7 +179,8 @@ fn Rest.usable_cores(self, amount: Amount) -> Int {
 fn Search.run(edit self, needs_first: Bool) -> Bool {
   proved require @is_on_path() and @pieces.is_empty()
   proved require @root.cores == 0 and @root.first == Piece { kind: 0, room: 0 }
-  claim if result and not needs_first { is_settled(old @root, @bar()) }
+  proved require are_in_order(@root.kinds)
+  claim if result { is_searched(old @root, @bar(), needs_first) }
   claim old @best_cores <= @best_cores <= max(old @best_cores, old @root.idle)
 
   var from = Piece { kind: 0, room: 0 }, tried: Room? = none
@@ -181,7 +190,11 @@ fn Search.run(edit self, needs_first: Bool) -> Bool {
 
     if @next_piece(from, tried) is some(piece) {
       // The sets that have a job of the first supply come before all the others.
-      if needs_first and @pieces.is_empty() and @kinds[piece.kind].supply != 0 { return true }
+      if needs_first and @pieces.is_empty() and @kinds[piece.kind].supply != 0 {
+        proof first_is_searched(@root, piece, @bar())
+        return true
+      }
+
       from = @place(piece)
       tried = none
     } else {

@@ -10,10 +10,26 @@ pub spec data Rival { jobs: List<Placement> }
 
 // No set of these supplies that fits these rooms uses more cores than this.
 pub spec fn is_ceiling(rooms: [Room], supplies: [Supply], cores: Int) -> Bool {
+  is_ceiling_for(rooms, supplies, cores, false)
+}
+
+// The same, but if it `needs_first`, only the sets that have a job of the first supply count.
+pub spec fn is_ceiling_for(
+  rooms: [Room],
+  supplies: [Supply],
+  cores: Int,
+  needs_first: Bool,
+) -> Bool {
   opaque
   every rival: Rival {
-    if is_packing(rooms, supplies, rival.jobs) { cores_used(rival.jobs) <= cores }
+    if is_packing(rooms, supplies, rival.jobs) and counts(rival.jobs, needs_first) {
+      cores_used(rival.jobs) <= cores
+    }
   }
+}
+
+pub spec fn counts(jobs: [Placement], needs_first: Bool) -> Bool {
+  not needs_first or jobs.any(job => job.supply == 0)
 }
 
 pub spec fn is_packing(rooms: [Room], supplies: [Supply], jobs: [Placement]) -> Bool {
@@ -82,9 +98,22 @@ pub spec fn total(jobs: [Placement], measure: Measure) -> Int {
 
 pub spec fn cores_used(jobs: [Placement]) -> Int { total(jobs, :cores) }
 
-pub proof fn stays_under(rooms: [Room], supplies: [Supply], cores: Int, rival: Rival) {
-  require is_ceiling(rooms, supplies, cores), is_packing(rooms, supplies, rival.jobs)
+pub proof fn stays_under(
+  rooms: [Room],
+  supplies: [Supply],
+  cores: Int,
+  rival: Rival,
+  needs_first: Bool,
+) {
+  require is_ceiling_for(rooms, supplies, cores, needs_first),
+    is_packing(rooms, supplies, rival.jobs)
+  require counts(rival.jobs, needs_first)
   claim cores_used(rival.jobs) <= cores
+}
+
+pub proof fn holds_for_fewer(rooms: [Room], supplies: [Supply], cores: Int, needs_first: Bool) {
+  require is_ceiling(rooms, supplies, cores)
+  claim is_ceiling_for(rooms, supplies, cores, needs_first)
 }
 
 pub proof fn counted_once(machines: [Int], count: Int) {

@@ -203,6 +203,15 @@ pub spec fn Plan.leaves_at_least(self, cores: Int) -> Bool {
   }
 }
 
+// The same, if this job is one of those that are added.
+pub spec fn Plan.leaves_at_least_with(self, job: Size, cores: Int) -> Bool {
+  every other: Plan {
+    if other.builds_on(self) and other.starts.any(start => start.job == job) {
+      cores <= idle_in(other.rooms)
+    }
+  }
+}
+
 // Returns false, and changes nothing, if the start would break a rule.
 pub fn Plan.admit(edit self, start: Start) -> Bool {
   claim @queue == old @queue and @reservation == old @reservation

@@ -101,16 +101,27 @@ proof fn takes_no_more(starts: [Start], jobs: [Size]) {
   }
 }
 
+proof fn draws_on_first(gap: Plan, plan: Plan, candidates: [Candidates], job: Size) {
+  require plan.builds_on(gap), gap.is_undecided(job), plan.starts.any(start => start.job == job)
+  require candidates.size > 0, offers(candidates[0], gap, job)
+  claim counts(placements_of(plan, gap, candidates), true)
+
+  prove plan.starts == gap.starts + added_to(gap, plan)
+  prove added_to(gap, plan).any(start => start.job == job)
+}
+
 proof fn stays_above(
   gap: Plan,
   plan: Plan,
   candidates: [Candidates],
   supplies: [Supply],
   most_cores: Int,
+  needs_first: Bool,
 ) {
   require plan.builds_on(gap),
     offers_all(candidates, gap),
-    is_ceiling(gap.rooms, supplies, most_cores)
+    is_ceiling_for(gap.rooms, supplies, most_cores, needs_first)
+  require counts(placements_of(plan, gap, candidates), needs_first)
   require supplies == candidates.map(group => Supply { shape: group.shape, count: group.jobs.size })
   claim idle_in(gap.rooms) - most_cores <= idle_in(plan.rooms)
 
@@ -126,5 +137,5 @@ proof fn stays_above(
     prove jobs.count(job => job.supply == at) <= added.count(start => group.jobs.has(start.job))
   }
 
-  stays_under(gap.rooms, supplies, most_cores, Rival { jobs })
+  stays_under(gap.rooms, supplies, most_cores, Rival { jobs }, needs_first)
 }

@@ -61,9 +61,10 @@ proof fn ends_the_root(
   kinds: [Kind],
   jobs: [Placement],
   bar: Int,
+  needs_first: Bool,
 ) {
   require is_packing(rooms, supplies, jobs), are_kinds_of(kinds, supplies, supplies.size, rooms)
-  require is_settled(root_of(rooms, kinds), bar)
+  require is_searched(root_of(rooms, kinds), bar, needs_first), counts(jobs, needs_first)
   claim cores_used(jobs) <= bar
 
   root = root_of(rooms, kinds)
@@ -79,6 +80,7 @@ proof fn ends_the_root(
 
   prove fit_in(rooms, ending.jobs)
   prove cores_used(ending.jobs) == cores_used(jobs)
+  prove not needs_first or has_first(root, ending)
 }
 
 proof fn nothing_is_left_out(
@@ -88,16 +90,19 @@ proof fn nothing_is_left_out(
   rooms: [Room],
   kinds: [Kind],
   bar: Int,
+  needs_first: Bool,
 ) {
   require are_rooms_of(rooms, machines, given), are_kinds_of(kinds, supplies, supplies.size, rooms)
-  require is_settled(root_of(rooms, kinds), bar)
-  claim is_ceiling(given, supplies, bar)
+  require is_searched(root_of(rooms, kinds), bar, needs_first)
+  claim is_ceiling_for(given, supplies, bar, needs_first)
 
   to = range_list(0, given.size).map(at => machines.find(at) else -1)
   prove every rival: Rival {
-    if is_packing(given, supplies, rival.jobs) { cores_used(rival.jobs) <= bar }
+    if is_packing(given, supplies, rival.jobs) and counts(rival.jobs, needs_first) {
+      cores_used(rival.jobs) <= bar
+    }
   } by {
     fits_when_moved(given, rooms, rival.jobs, to, machines.map(at => Int(at)))
-    ends_the_root(rooms, supplies, kinds, rival.jobs.map(job => moved(job, to)), bar)
+    ends_the_root(rooms, supplies, kinds, rival.jobs.map(job => moved(job, to)), bar, needs_first)
   }
 }

@@ -31,7 +31,8 @@ spec fn Search.is_at(self, node: Node) -> Bool {
     and @cores == node.cores
     and @kinds.size == node.kinds.size == node.placed.size
     and every at, kind in @kinds {
-      kind.shape == node.kinds[at].shape
+      kind.supply == node.kinds[at].supply
+        and kind.shape == node.kinds[at].shape
         and kind.available == node.kinds[at].available
         and kind.placed == node.placed[at]
     }
