@@ -3,8 +3,8 @@
 import ./ceiling
 import ./packing { Filler, Shape, Supply }
 import ./placements {
-  Measure, Placement, Rival, are_among, cores_used, counts, fit_in, holds_for_fewer, is_ceiling_for,
-  load, needs_as_many_rooms, space, stays_under, total_by_machine,
+  Measure, Placement, Rival, are_among, cores_used, counts, fit_in, is_ceiling_for, load,
+  needs_as_many_rooms, space, stays_under, total_by_machine,
 }
 import ./plan { Plan, Room, idle_in }
 import ./promises { started_load }
@@ -79,7 +79,6 @@ fn search(
   var steps = max_steps / 2
   var best = repacking.improve(rooms, supplies, guess, edit steps, needs_first)
   var most_cores = ceiling.most_cores(rooms, supplies, max_steps / 4)
-  proof holds_for_fewer(rooms, supplies, most_cores, needs_first)
 
   // Most queues have no use for sharing, and leave its steps to the next search.
   var shared_steps = max_steps / 16

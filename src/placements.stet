@@ -111,11 +111,6 @@ pub proof fn stays_under(
   claim cores_used(rival.jobs) <= cores
 }
 
-pub proof fn holds_for_fewer(rooms: [Room], supplies: [Supply], cores: Int, needs_first: Bool) {
-  require is_ceiling(rooms, supplies, cores)
-  claim is_ceiling_for(rooms, supplies, cores, needs_first)
-}
-
 pub proof fn counted_once(machines: [Int], count: Int) {
   require are_among(machines, count)
   claim range_list(0, count).count(at => machines.has(at)) == machines.size

@@ -125,12 +125,6 @@ proof fn first_is_searched(node: Node, piece: Piece, bar: Int) {
   require is_tried(node, piece.kind, piece.room, bar), node.owed == 0, are_in_order(node.kinds)
   require piece.kind < node.kinds.size, node.kinds[piece.kind].supply != 0
   claim is_searched(node, bar, true)
-
-  prove every ending: Ending {
-    if is_ending(node, ending) and has_first(node, ending) { is_under(node, ending, bar) }
-  } by {
-    prove begins_before(node, ending, piece.kind, piece.room)
-  }
 }
 
 spec fn is_under(node: Node, ending: Ending, bar: Int) -> Bool {

@@ -105,9 +105,6 @@ proof fn draws_on_first(gap: Plan, plan: Plan, candidates: [Candidates], job: Si
   require plan.builds_on(gap), gap.is_undecided(job), plan.starts.any(start => start.job == job)
   require candidates.size > 0, offers(candidates[0], gap, job)
   claim counts(placements_of(plan, gap, candidates), true)
-
-  prove plan.starts == gap.starts + added_to(gap, plan)
-  prove added_to(gap, plan).any(start => start.job == job)
 }
 
 proof fn stays_above(
