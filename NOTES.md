@@ -1,7 +1,7 @@
 # Notes
 
 ## Open questions
-- **What should the report say when a favor costs cores?** "No choice could do better" would break rule 6, and "The search reached its limit" may be untrue. So if the choice without the favor was the best possible, it says "Without the favor, another choice might use up to 2 more cores."
+None.
 
 ## Rules that always hold
 1. No filler, favored or not, pushes back the reserved start, provided that jobs keep to their time limits.
@@ -15,7 +15,7 @@
 9. At no minute of either play is a machine promised more than it has, and no job starts twice.
 10. Looking further ahead never changes a start that a shorter forecast gave.
 11. Favoring a job changes nothing about the old choice or the old play, nor the reservation and the jobs that start in turn now.
-12. A favor is never turned down in silence, and "Every choice with it leaves more cores idle than the old one" is only said when it's true.
+12. A report says so whenever a favor is turned down now, and "Every choice with it leaves more cores idle than the old one" is only said when it's true.
 13. A job's row under `--job` is the one that the whole forecast gives it, but for spacing.
 
 ## Other rules
@@ -47,6 +47,6 @@
 ## Favoring a job
 - Only a job that would be told "Other fillers got the room" is favored. The fillers are then chosen again with it among them, on any machines, by a second search with the same effort.
 - If that search finds no set that leaves as few cores idle as the old choice, the job waits as it would have. A job that the old choice starts is never turned down.
-- "No choice could do better" and "up to N more cores" are about every choice, with the favored job or without it.
+- "No choice could do better" and "up to N more cores" are about every choice, with the favored job or without it. If the choice without the favor was the best possible, and the favor costs cores, the report says "Without the favor, another choice might use up to N more cores."
 - The new play tries the favor at each of its minutes until the job starts. Rule 3 is then judged against the old choice for the new play's own queue at that minute.
 - A queue without the favored job gets an error, even if `--job` names a running one. If it has neither job, the error names both.

@@ -98,7 +98,7 @@ A job's cores and memory are for each of its machines, and a waiting job's `mach
 ## How good the choice is
 The best set is the one that leaves the fewest cores idle. Finding it is a knapsack problem, so the search has a limit, which `--effort N` sets (200 by default). The report says either that no choice could do better, or how many more cores one might use at most. With 8 machines it's usually the former. A generated queue of 2,000 machines and 20,000 jobs takes 2 or 3 seconds, and goes from 8,641 idle cores to 692. One of 10,000 machines and 100,000 jobs takes 13 to 23 seconds and about 85 MB.
 
-**The search can still miss a set of wide jobs on unevenly filled machines.** If one of the ten largest jobs that fit the gap takes five machines or more, it tries sets of those ten, and places each set's jobs together. That found every exact fit of 3 to 8 jobs in some 700 generated queues. But it may not find a placement that exists, and it doesn't help if the best set needs a job beyond those ten, or only wins with smaller jobs added. With more than ten wide jobs waiting, it missed about half of the exact fits. The report then says that the search reached its limit, and more effort doesn't always help.
+**The search can still miss a set of wide jobs on unevenly filled machines.** If one of the ten largest jobs that fit the gap takes five machines or more, it tries sets of those ten, and places each set's jobs together. That found every exact fit of 3 to 8 jobs in over 700 generated queues. But it may not find a placement that exists, and it doesn't help if the best set needs a job beyond those ten, or only wins with smaller jobs added. With more than ten wide jobs waiting, it often misses an exact fit. The report then says that the search reached its limit, and more effort doesn't always help.
 
 ## How sure it is
 Jobs start *in turn*, oldest first, until one doesn't fit. That one gets the reserved start, and the *gap* is the room that's left for fillers.
