@@ -13,7 +13,7 @@ pub type Comparison {
   pub readonly favor: Favor? = none,      // None unless favoring a job changed the new choice.
   pub readonly refusal: Refusal? = none,  // None unless a favor was turned down.
 }
-  // **Rule 7.** The oldest job that has to wait gets the earliest start that there is.
+  // **Rule 6.** The oldest job that has to wait gets the earliest start that there is.
   claim is_fair(@gap)
 
   // Both choices keep the old scheduler's reservation.
@@ -31,7 +31,7 @@ pub type Comparison {
   // A job that's said to be favored does start.
   claim if @favor is some(favor) { has_start(@chosen, favor.job) }
 
-  // **Rule 12.** A job that's turned down does wait. If that's called certain, then every choice
+  // **Rule 9.** A job that's turned down does wait. If that's called certain, then every choice
   // with the job leaves more cores idle than the old one.
   claim if @refusal is some(refusal) {
     not has_start(@chosen, refusal.job)
@@ -39,10 +39,10 @@ pub type Comparison {
         or @gap.leaves_at_least_with(refusal.job, idle_in(@first_fit.rooms) + 1))
   }
 
-  // **Rule 5.** No job waits when there is still room to start it.
+  // **Rule 4.** No job waits when there is still room to start it.
   claim every job in 0..@chosen.queue.waiting.size { not @chosen.can_start(job) }
 
-  // **Rule 6.** No other choice of fillers leaves fewer cores idle than `fewest_idle`.
+  // **Rule 5.** No other choice of fillers leaves fewer cores idle than `fewest_idle`.
   claim @gap.leaves_at_least(@fewest_idle)
   claim 0 <= @fewest_idle <= idle_in(@chosen.rooms)
 
@@ -85,7 +85,7 @@ pub table OldSchedulerFault | message: Str {
 pub fn compare(queue: Queue, max_steps: Int, favored: Size? = none) -> Comparison {
   claim if succeeds { result.gap.queue.value == queue }
 
-  // **Rule 12.** A favored job that would have fitted the gap alone starts, or else gets a
+  // **Rule 9.** A favored job that would have fitted the gap alone starts, or else gets a
   // refusal.
   claim if succeeds and favored is some(job) and result.gap.can_start(job) {
     has_start(result.chosen, job) or result.refusal?.job == job
@@ -126,7 +126,7 @@ fn compare_with(old_choice: OldChoice, queue: Queue, max_steps: Int) -> Comparis
 fn Comparison.favoring(self, job: Size, max_steps: Int) -> Comparison? {
   require job < @gap.queue.waiting.size
 
-  // **Rule 11.** The old choice, the reservation and the jobs that start in turn are untouched.
+  // **Rule 8.** The old choice, the reservation and the jobs that start in turn are untouched.
   claim if result is some(favored) { favored.gap == @gap and favored.first_fit == @first_fit }
 
   // Only a job that was passed over is favored. Then it starts, or is turned down at no one's cost.
@@ -204,7 +204,7 @@ pub fn Comparison.most_missed(self) -> Int {
 }
 
 pub fn Comparison.is_best_possible(self) -> Bool {
-  // **Rule 6.** A choice is only called the best possible if no other leaves fewer cores idle.
+  // **Rule 5.** A choice is only called the best possible if no other leaves fewer cores idle.
   claim if result { @gap.leaves_at_least(idle_in(@chosen.rooms)) }
 
   @most_missed() == 0

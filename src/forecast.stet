@@ -65,7 +65,7 @@ pub type Play {
   promises: ProofOnly<List<Promise>> = proof_only([]),  // One for each plan's reservation.
   waiting: List<Size>,  // The jobs that haven't started, oldest first.
 }
-  // **Rule 9.** No machine is promised more than it has, at any minute, and no job starts twice.
+  // **Rule 2.** No machine is promised more than it has, at any minute, and no job starts twice.
   claim is_never_overbooked(@queue, @starts)
   claim @starts.all_distinct(start => start.job)
   claim every start in @starts {
@@ -75,7 +75,7 @@ pub type Play {
   claim are_left(@waiting, @queue, @starts)
   claim every promise in @promises { is_on_course(promise, @queue, @starts, @minute) }
 
-// **Rule 8.** A job that's given a reserved start, now or later, starts at that very minute. If
+// **Rule 1.** A job that's given a reserved start, now or later, starts at that very minute. If
 // that's beyond the play's end, it doesn't start.
 spec fn Play.keeps_promises(self, now: Comparison, minutes: Int, watched: Size?) -> Bool {
   end = if watched is some(job) and @is_settled(job) { @minute } else { minutes }

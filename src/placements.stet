@@ -1,4 +1,4 @@
-// Any set of fillers that a search could be compared with, in the terms that the claims for rule 6
+// Any set of fillers that a search could be compared with, in the terms that the claims for rule 5
 // use. None of this is built into the program.
 import ./packing { Shape, Supply }
 import ./plan { Room, idle_in }

@@ -30,7 +30,7 @@ pub type Plan {
   pub readonly rooms: List<Room>,
   started: Set<Size>,
 }
-  // **Rule 4.** A job starts at most once, with all that it asked for, and isn't also reserved.
+  // **Rule 2.** A job starts at most once, with all that it asked for, and isn't also reserved.
   claim every start in @starts { is_complete(@queue, start.job, start.machines) }
   claim every job: Size {
     @starts.count(start => start.job == job) == if @started.has(job) { 1 } else { 0 }

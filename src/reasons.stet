@@ -22,7 +22,7 @@ pub fn wait_of(comparison: Comparison, job: Size) -> Wait? {
   spec gap = comparison.gap
   spec chosen = comparison.chosen
 
-  // **Rule 5.** Every job that has to wait gets a reason, and the reason is true.
+  // **Rule 4.** Every job that has to wait gets a reason, and the reason is true.
   claim (result is none) == chosen.starts.any(start => start.job == job)
   claim if result is some(wait) { is_true(wait.reason, chosen, job) }
 

@@ -174,7 +174,7 @@ def check(queue, report, favored=None, fewest_idle=None):
     assert report.startswith(f"{cluster} with {cores}, {Schedule(queue, []).idle:,} idle. "
                              f"{noun(len(jobs), 'job')} waiting.\n")
 
-    # Rule 7. The oldest jobs that could ever run start in turn, and the next as soon as it can.
+    # Rule 6. The oldest jobs that could ever run start in turn, and the next as soon as it can.
     in_turn = starts_in("Starting in turn")
     name, hours, minutes, machines = re.fullmatch(
         r"Reserved: (\S+) starts in (?:(\d+)h )?(?:(\d+)m )?on (.*)\.",
@@ -187,7 +187,7 @@ def check(queue, report, favored=None, fewest_idle=None):
     ready_sooner = counter(Schedule(queue, in_turn).free(at - 1))
     assert ready_sooner(reserved["cores"], reserved["memory_mb"]) < reserved["machines"]
 
-    # Rules 1, 2 and 4.
+    # Rules 1 and 2.
     def choice(title):
         fillers = starts_in(title)
         names = [job["name"] for job, _, _ in front + fillers]
@@ -221,7 +221,7 @@ def check(queue, report, favored=None, fewest_idle=None):
                               r"([\d,]+) more cores?\.", verdict).groups()
         assert 0 < int(more.replace(",", "")) <= chosen.idle
 
-    # Rule 5.
+    # Rule 4.
     gap = Schedule(queue, front)
     left = [job for job in oldest_first if job["name"] not in started]
     for job, row in zip(left, section("Still waiting")[1], strict=True):
@@ -255,7 +255,7 @@ def check_favor(queue, plain, *options):
                r"cores idle than the old one|The search reached its limit, and more --effort may "
                r"help)\.\n(?=\nStill waiting)")
     if re.subn(refusal, "", report) != (plain, 1):
-        assert report.split("New choice")[0] == plain.split("New choice")[0]  # Rule 11.
+        assert report.split("New choice")[0] == plain.split("New choice")[0]  # Rule 8.
         is_best = "No choice could do better" in plain
         check(queue, report, name, check(queue, plain)[1] if is_best else None)
     return report

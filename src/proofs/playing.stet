@@ -1,4 +1,4 @@
-// Why a play keeps rule 9: the queue as it stands leaves each machine just what the play does, so
+// Why a play keeps rule 2: the queue as it stands leaves each machine just what the play does, so
 // whatever fits a plan for that queue fits the play.
 part of forecast
 

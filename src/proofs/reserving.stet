@@ -1,4 +1,4 @@
-// Why a play keeps rule 8. Until its minute comes, a reserved job stays first in line and due at
+// Why a play keeps rule 1. Until its minute comes, a reserved job stays first in line and due at
 // that minute, so each plan on the way has to reserve the same start.
 part of forecast
 
