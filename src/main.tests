@@ -6,6 +6,8 @@ import ./samples { random_queue }
 
 const friday: [u8] = embed "../examples/friday.json"
 const friday_report: [u8] = embed "../examples/friday.txt"
+
+// NAME.json is a queue, and each NAME.OPTIONS.txt is what's printed for it with those options.
 const cases = embed "cases/"
 
 fn saved_queues() -> FakeDisk {
@@ -21,6 +23,17 @@ with Env = FakeEnv.new(),
   Fs, Disk = saved_queues(),
   Log = FakeLog.new(),
   Stdout, Console = FakeStdout.new()
+
+fn words_of(line: Str) -> List<Text> { line.words().map(word => "{word}") }
+
+// Runs main on all the queues at once, and expects each one's answer from cases/.
+fn expect_saved_answers(options: Str, queues: Str) {
+  suffix = options.split_text("--").map(option => option.trim().replace(" ", "-")).join(".")
+  answers = words_of(queues).map(queue => Fs.files[queue.replace(".json", "{suffix}.txt")])
+  Env.arguments = words_of("{options} {queues}")
+  expect main() == 0 and Log.lines.is_empty()
+  expect Stdout.out == answers.map(answer => answer.utf8_lossy()).join("\n")
+}
 
 test "the example's report" {
   Env.arguments = ["friday.json"]
@@ -51,16 +64,19 @@ test "nothing is shown of a schedule that breaks a rule" {
 }
 
 test "one job is looked up in each queue, and a queue without it doesn't stop the others" {
-  Env.arguments = ["--job", "fluid", "friday.json", "quiet.json", "busy.json", "later.json"]
-  expect main() == 1 and Log.lines == ["idle-nodes: quiet.json: no job is named fluid"]
+  Env.arguments = [
+    "--job", "fluid", "friday.json", "nothing_waiting.json", "fluid_reserved.json",
+    "fluid_running.json",
+  ]
+  expect main() == 1 and Log.lines == ["idle-nodes: nothing_waiting.json: no job is named fluid"]
   expect Stdout.out == """
     == friday.json ==
     fluid starts now on n2, n3.
 
-    == busy.json ==
+    == fluid_reserved.json ==
     fluid waits. It's first in line, and has the reserved start.
 
-    == later.json ==
+    == fluid_running.json ==
     fluid is running, with 44m left.
 
     """
@@ -83,39 +99,42 @@ test "only a job's whole name finds it" {
 }
 
 test "a forecast follows each report" {
-  (arguments, expected) = each(
-    ("1440 friday.json", "friday.txt"),
-    ("60 edge.json quiet.json", "edge.txt"),
-    ("2880 worse.json", "worse.txt"),
-    ("300 chain.json", "chain.txt"),
-    ("2147483647 big.json", "big.txt"),
+  (minutes, queues) = each(
+    (1440, "friday.json"),
+    (60, "start_in_last_minute.json nothing_waiting.json"),
+    (2880, "new_play_worse.json"),
+    (300, "chain_of_starts.json"),
+    (2147483647, "largest_numbers.json"),
   )
 
-  Env.arguments = words_of("--forecast {arguments}")
-  expect main() == 0 and Stdout.out == Fs.files[expected].utf8_lossy() and Log.lines.is_empty()
+  expect_saved_answers("--forecast {minutes}", queues)
 }
 
 test "a bad number of minutes is a wrong command line" {
-  Env.arguments = ["--forecast", each("0", "-1", "2147483648", "1.5", "1h", ""), "quiet.json"]
+  Env.arguments = [
+    "--forecast",
+    each("0", "-1", "2147483648", "1.5", "1h", ""),
+    "nothing_waiting.json",
+  ]
   expect main() == 2 and Stdout.out == "" and Log.lines[0].contains("--forecast")
 }
 
 test "a wrong answer at a later minute leaves nothing of that queue's report" {
-  Env.arguments = ["--forecast", "125", "busy.json", "quiet.json"]
+  Env.arguments = ["--forecast", "125", "fluid_reserved.json", "nothing_waiting.json"]
   reservation = Reservation { job: 0, machines: [0, 1], at: 125 }
   for reserved in [some(reservation), none] {
     front = Front { in_turn: [], reservation: reserved }
     OldScheduler.schedule.answer_next(OldChoice { front, fillers: [] })
   }
 
-  expect main() == 1 and Stdout.out.starts_with("== quiet.json ==\n")
-  expect Log.lines
-    == ["idle-nodes: busy.json: the old scheduler's answer is wrong: it passes over an older job"]
+  expect main() == 1 and Stdout.out.starts_with("== nothing_waiting.json ==\n")
+  expect Log.lines == [
+    "idle-nodes: fluid_reserved.json: the old scheduler's answer is wrong: it passes over an older job",
+  ]
 }
 
 test "one job's forecast is its row alone, unless it's running" {
-  Fs.files["later.json"] = Fs.files["mesh.json"]
-  Env.arguments = ["--forecast", "720", "--job", "mesh", "friday.json", "later.json"]
+  Env.arguments = ["--forecast", "720", "--job", "mesh", "friday.json", "mesh_running.json"]
   expect main() == 0 and Stdout.out == """
     == friday.json ==
     mesh waits. Other fillers got the room. No machine has 10 cores free.
@@ -123,7 +142,7 @@ test "one job's forecast is its row alone, unless it's running" {
     Forecast for 12h, if no jobs arrive and each uses its whole limit:
       mesh  old now  new in 10h  on n3 after survey
 
-    == later.json ==
+    == mesh_running.json ==
     mesh is running, with 44m left.
 
     """
@@ -135,29 +154,32 @@ test "a job that starts now, or never, has a row too" {
   expect main() == 0 and Stdout.out.ends_with("its whole limit:\n  {name}  {row}\n")
 }
 
-fn words_of(line: Str) -> List<Text> { line.words().map(word => "{word}") }
-
 test "a job is favored if other fillers got its room" {
-  (queues, expected) = each(
-    ("tie.json", "tie.txt"),
-    ("twins.json", "twins.txt"),
-    ("place.json", "place.txt"),
-    ("wide.json", "wide.txt"),
-    ("long.json first.json runs.json anyway.json", "long.txt"),
+  queue = each(
+    "thesis_ties.json",
+    "thesis_has_twins.json",
+    "thesis_fits_second_machine.json",
+    "thesis_wide.json",
   )
+  expect_saved_answers("--favor thesis", queue)
+}
 
-  Env.arguments = words_of("--favor thesis {queues}")
-  expect main() == 0 and Stdout.out == Fs.files[expected].utf8_lossy() and Log.lines.is_empty()
+test "a favor changes nothing for a job that other fillers didn't keep out" {
+  expect_saved_answers(
+    "--favor thesis",
+    "thesis_outlasts_gap.json thesis_reserved.json thesis_running.json thesis_starts_anyway.json",
+  )
 }
 
 test "one job is answered for with the favor, and a queue without the favored job is refused" {
-  Env.arguments = words_of("--favor thesis --job a none.json tie.json twins.json")
-  expect main() == 1 and Log.lines == ["idle-nodes: none.json: no job is named thesis"]
+  Env.arguments =
+    words_of("--favor thesis --job a thesis_missing.json thesis_ties.json thesis_has_twins.json")
+  expect main() == 1 and Log.lines == ["idle-nodes: thesis_missing.json: no job is named thesis"]
   expect Stdout.out == """
-    == tie.json ==
+    == thesis_ties.json ==
     a waits. Other fillers got the room. No machine has 4 cores free.
 
-    == twins.json ==
+    == thesis_has_twins.json ==
     a starts now on n1.
 
     """
@@ -165,26 +187,26 @@ test "one job is answered for with the favor, and a queue without the favored jo
 
 test "a favored job that's missing is named, whatever job is asked about" {
   (job, missing) = each(("climate", "thesis"), ("thesis", "thesis"), ("x", "x or thesis"))
-  Env.arguments = words_of("--favor thesis --job {job} none.json")
+  Env.arguments = words_of("--favor thesis --job {job} thesis_missing.json")
   expect main() == 1 and Stdout.out == ""
-  expect Log.lines == ["idle-nodes: none.json: no job is named {missing}"]
+  expect Log.lines == ["idle-nodes: thesis_missing.json: no job is named {missing}"]
 }
 
 test "a forecast favors the job at a later minute" {
-  Env.arguments = words_of("--favor thesis --forecast 300 soon.json")
-  expect main() == 0 and Stdout.out == Fs.files["soon.txt"].utf8_lossy() and Log.lines.is_empty()
+  expect_saved_answers("--favor thesis --forecast 300", "thesis_fits_later.json")
 }
 
 test "a favored job's row of the forecast has the favor, now or later" {
-  Env.arguments = words_of("--favor thesis --forecast 300 --job thesis soon.json tie.json")
+  Env.arguments =
+    words_of("--favor thesis --forecast 300 --job thesis thesis_fits_later.json thesis_ties.json")
   expect main() == 0 and Stdout.out == """
-    == soon.json ==
+    == thesis_fits_later.json ==
     thesis waits. No machine has 8 cores free.
 
     Forecast for 5h, if no jobs arrive and each uses its whole limit:
       thesis  old in 4h  new in 30m  on n1 after survey
 
-    == tie.json ==
+    == thesis_ties.json ==
     thesis starts now on n1.
 
     Forecast for 5h, if no jobs arrive and each uses its whole limit:
@@ -203,32 +225,36 @@ test "a favor that's turned down is named under the line that compares the choic
 }
 
 test "a favor that's turned down is named under any job's answer, unless that job is running" {
-  Env.arguments = words_of("--favor thesis --job a costly.json granted.json started.json")
+  Env.arguments = words_of(
+    "--favor thesis --job a thesis_too_costly.json thesis_replaces_a.json thesis_too_costly_a_running.json"
+  )
   expect main() == 0 and Stdout.out == """
-    == costly.json ==
+    == thesis_too_costly.json ==
     a starts now on n1.
     The favor for thesis {too_costly}
 
-    == granted.json ==
+    == thesis_replaces_a.json ==
     a waits. Other fillers got the room. No machine has 8 cores free.
 
-    == started.json ==
+    == thesis_too_costly_a_running.json ==
     a is running, with 30m left.
 
     """
 }
 
 test "a favor that's only turned down at a later minute isn't named" {
-  Env.arguments = words_of("--favor thesis --job thesis --forecast 300 costly.json full.json")
+  Env.arguments = words_of(
+    "--favor thesis --job thesis --forecast 300 thesis_too_costly.json thesis_too_costly_later.json"
+  )
   expect main() == 0 and Stdout.out == """
-    == costly.json ==
+    == thesis_too_costly.json ==
     thesis waits. Other fillers got the room. No machine has 5 cores free.
     The favor for thesis {too_costly}
 
     Forecast for 5h, if no jobs arrive and each uses its whole limit:
       thesis  old in 1h  new in 1h  on n1 after a
 
-    == full.json ==
+    == thesis_too_costly_later.json ==
     thesis waits. No machine has 5 cores free.
 
     Forecast for 5h, if no jobs arrive and each uses its whole limit:
@@ -242,7 +268,7 @@ test "an option that's given twice is a wrong command line" {
     ("--favor mesh --favor render --job mesh", "--favor"),
     ("--job=mesh --forecast 60 --job mesh", "--job"),
     ("--forecast=60 --forecast=60", "--forecast"),
-    ("--effort 1 quiet.json --effort 2", "--effort"),
+    ("--effort 1 nothing_waiting.json --effort 2", "--effort"),
   )
 
   Env.arguments = words_of("{arguments} friday.json")
@@ -327,6 +353,5 @@ test "one job gets the whole forecast's row, for no more work than it takes to r
 }
 
 test "three wide jobs that fill 64 uneven machines all start" {
-  Env.arguments = ["uneven.json"]
-  expect main() == 0 and Stdout.out == Fs.files["uneven.txt"].utf8_lossy()
+  expect_saved_answers("", "uneven_machines.json")
 }

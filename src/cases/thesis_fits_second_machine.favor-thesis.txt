@@ -1,4 +1,4 @@
-== place.json ==
+== thesis_fits_second_machine.json ==
 2 machines with 32 cores, 14 idle. 6 jobs waiting.
 
 Reserved: large starts in 1h on n1, n2.

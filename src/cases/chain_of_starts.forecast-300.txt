@@ -1,4 +1,4 @@
-== chain.json ==
+== chain_of_starts.json ==
 2 machines with 16 cores, 4 idle. 6 jobs waiting.
 
 Reserved: first starts in 30m on n1, n2.

@@ -1,4 +1,4 @@
-== wide.json ==
+== thesis_wide.json ==
 3 machines with 40 cores, 20 idle. 6 jobs waiting.
 
 Reserved: large starts in 1h 30m on n1, n2.

@@ -1,4 +1,4 @@
-== soon.json ==
+== thesis_fits_later.json ==
 1 machine with 16 cores, 0 idle. 4 jobs waiting.
 
 Reserved: large starts in 2h on n1.

@@ -1,4 +1,4 @@
-== tie.json ==
+== thesis_ties.json ==
 1 machine with 16 cores, 8 idle. 4 jobs waiting.
 
 Reserved: large starts in 1h on n1.

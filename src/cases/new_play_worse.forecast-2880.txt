@@ -1,4 +1,4 @@
-== worse.json ==
+== new_play_worse.json ==
 1 machine with 32 cores, 16 idle. 3 jobs waiting.
 
 Reserved: large starts in 10h on n1.

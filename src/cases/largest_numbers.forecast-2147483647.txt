@@ -1,4 +1,4 @@
-== big.json ==
+== largest_numbers.json ==
 4 machines with 8,589,934,588 cores, 8,589,934,587 idle. 2 jobs waiting.
 
 Reserved: all starts in 35791394h 7m on n1, n2, n3, n4.
