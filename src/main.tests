@@ -1,7 +1,8 @@
 // These tests run the real main, and the real C code, with a simulated disk.
 import system { FakeDisk, FakeEnv, FakeLog, FakeStdout }
 import ./old_scheduler { Front, OldChoice, OldScheduler }
-import ./queue { Amount, Reservation, Start }
+import ./queue { Reservation, Start }
+import ./queue_writer { as_json }
 import ./samples { random_queue }
 
 const friday: [u8] = embed "../examples/friday.json"
@@ -35,9 +36,20 @@ fn expect_saved_answers(options: Str, queues: Str) {
   expect Stdout.out == answers.map(answer => answer.utf8_lossy()).join("\n")
 }
 
+// ---- Reports
+
 test "the example's report" {
   Env.arguments = ["friday.json"]
   expect main() == 0 and Stdout.out == friday_report.utf8_lossy() and Log.lines.is_empty()
+}
+
+test "three wide jobs that fill 64 uneven machines all start" {
+  expect_saved_answers("", "uneven_machines.json")
+}
+
+test "a queue may be named twice" {
+  Env.arguments = ["friday.json", "friday.json"]
+  expect main() == 0 and Stdout.out == "{friday_report.utf8_lossy()}\n{friday_report.utf8_lossy()}"
 }
 
 test "a bad queue doesn't stop the others" {
@@ -62,6 +74,59 @@ test "nothing is shown of a schedule that breaks a rule" {
     "idle-nodes: friday.json: the old scheduler's answer is wrong: a job that it starts in turn doesn't fit",
   ]
 }
+
+// ---- The command line
+
+test "a bad number of minutes is a wrong command line" {
+  Env.arguments = [
+    "--forecast",
+    each("0", "-1", "2147483648", "1.5", "1h", ""),
+    "nothing_waiting.json",
+  ]
+  expect main() == 2 and Stdout.out == "" and Log.lines[0].contains("--forecast")
+}
+
+test "an option that's given twice is a wrong command line" {
+  (arguments, option) = each(
+    ("--favor mesh --favor render --job mesh", "--favor"),
+    ("--job=mesh --forecast 60 --job mesh", "--job"),
+    ("--forecast=60 --forecast=60", "--forecast"),
+    ("--effort 1 nothing_waiting.json --effort 2", "--effort"),
+  )
+
+  Env.arguments = words_of("{arguments} friday.json")
+  expect main() == 2 and Stdout.out == "" and Log.lines[0].contains("{option} was given twice")
+}
+
+// ---- Forecasts
+
+test "a forecast follows each report" {
+  (minutes, queues) = each(
+    (1440, "friday.json"),
+    (60, "start_in_last_minute.json nothing_waiting.json"),
+    (2880, "new_play_worse.json"),
+    (300, "chain_of_starts.json"),
+    (2147483647, "largest_numbers.json"),
+  )
+
+  expect_saved_answers("--forecast {minutes}", queues)
+}
+
+test "a wrong answer at a later minute leaves nothing of that queue's report" {
+  Env.arguments = ["--forecast", "125", "fluid_reserved.json", "nothing_waiting.json"]
+  reservation = Reservation { job: 0, machines: [0, 1], at: 125 }
+  for reserved in [some(reservation), none] {
+    front = Front { in_turn: [], reservation: reserved }
+    OldScheduler.schedule.answer_next(OldChoice { front, fillers: [] })
+  }
+
+  expect main() == 1 and Stdout.out.starts_with("== nothing_waiting.json ==\n")
+  expect Log.lines == [
+    "idle-nodes: fluid_reserved.json: the old scheduler's answer is wrong: it passes over an older job",
+  ]
+}
+
+// ---- One job, and its row of a forecast
 
 test "one job is looked up in each queue, and a queue without it doesn't stop the others" {
   Env.arguments = [
@@ -98,41 +163,6 @@ test "only a job's whole name finds it" {
   expect Log.lines == ["idle-nodes: friday.json: no job is named {name}"]
 }
 
-test "a forecast follows each report" {
-  (minutes, queues) = each(
-    (1440, "friday.json"),
-    (60, "start_in_last_minute.json nothing_waiting.json"),
-    (2880, "new_play_worse.json"),
-    (300, "chain_of_starts.json"),
-    (2147483647, "largest_numbers.json"),
-  )
-
-  expect_saved_answers("--forecast {minutes}", queues)
-}
-
-test "a bad number of minutes is a wrong command line" {
-  Env.arguments = [
-    "--forecast",
-    each("0", "-1", "2147483648", "1.5", "1h", ""),
-    "nothing_waiting.json",
-  ]
-  expect main() == 2 and Stdout.out == "" and Log.lines[0].contains("--forecast")
-}
-
-test "a wrong answer at a later minute leaves nothing of that queue's report" {
-  Env.arguments = ["--forecast", "125", "fluid_reserved.json", "nothing_waiting.json"]
-  reservation = Reservation { job: 0, machines: [0, 1], at: 125 }
-  for reserved in [some(reservation), none] {
-    front = Front { in_turn: [], reservation: reserved }
-    OldScheduler.schedule.answer_next(OldChoice { front, fillers: [] })
-  }
-
-  expect main() == 1 and Stdout.out.starts_with("== nothing_waiting.json ==\n")
-  expect Log.lines == [
-    "idle-nodes: fluid_reserved.json: the old scheduler's answer is wrong: it passes over an older job",
-  ]
-}
-
 test "one job's forecast is its row alone, unless it's running" {
   Env.arguments = ["--forecast", "720", "--job", "mesh", "friday.json", "mesh_running.json"]
   expect main() == 0 and Stdout.out == """
@@ -154,6 +184,61 @@ test "a job that starts now, or never, has a row too" {
   expect main() == 0 and Stdout.out.ends_with("its whole limit:\n  {name}  {row}\n")
 }
 
+test "one job's forecast may look as far ahead as there are minutes" {
+  Env.arguments = words_of("--job fluid --forecast 2147483647 friday.json")
+  expect main() == 0 and Stdout.out == """
+    == friday.json ==
+    fluid starts now on n2, n3.
+
+    Forecast for 35791394h 7m, if no jobs arrive and each uses its whole limit:
+      fluid  old in 13h 30m  new now  on n2, n3
+
+    """
+}
+
+// Returns what's printed for queue.json, and how many times the old scheduler was asked.
+fn run_with(options: Str) -> (Text, Int) {
+  (printed, asked) = (Stdout.out.size, OldScheduler.schedule.calls.size)
+  Env.arguments = words_of("--effort 1 {options} queue.json")
+  expect main() == 0
+  (Stdout.out[printed..].utf8_lossy(), OldScheduler.schedule.calls.size - asked)
+}
+
+fn row_for(name: Str, text: Str) -> List<Text> {
+  words_of(
+    text.lines().last_where(line => line.starts_with("  {name} ")) else panic("it has a row")
+  )
+}
+
+test "one job gets the whole forecast's row, for no more work than it takes to reach its start" {
+  set_time_limit(120s)
+  var never_runs = 0, saved_work = 0
+  for seed in 0..100 {
+    queue = random_queue(u64(seed), max_jobs: 12)
+    Fs.files["queue.json"] = as_json(queue)
+    favor = if seed % 2 == 0 { "" } else { "--favor {queue.waiting[queue.waiting.size / 2].name}" }
+    ahead = if seed % 5 == 0 { 4 } else { 59 }
+    (whole, asked_for_all) = run_with("{favor} --forecast {ahead}")
+    for job in queue.waiting {
+      (alone, asked) = run_with("{favor} --forecast {ahead} --job {job.name}")
+      row = row_for(job.name, alone)
+      expect row == row_for(job.name, whole)
+      if row.has("later") { continue }
+
+      minutes = row.filter_map(word => word.strip_suffix("m")?.to_int()).max() else 1
+      shortest = if row.has("never") { "--job {job.name}" } else { "--forecast {minutes}" }
+      expect asked <= run_with("{favor} {shortest}").1
+      if row.has("never") { never_runs += 1 } else if asked < asked_for_all { saved_work += 1 }
+    }
+  }
+
+  expect never_runs >= 30 and saved_work >= 200  // Otherwise these queues would show too little.
+}
+
+// ---- A favor, alone and with the other options
+
+const too_costly = "is turned down. Every choice with it leaves more cores idle than the old one."
+
 test "a job is favored if other fillers got its room" {
   queue = each(
     "thesis_ties.json",
@@ -169,6 +254,17 @@ test "a favor changes nothing for a job that other fillers didn't keep out" {
     "--favor thesis",
     "thesis_outlasts_gap.json thesis_reserved.json thesis_running.json thesis_starts_anyway.json",
   )
+}
+
+test "a favor that's turned down is named under the line that compares the choices" {
+  Env.arguments = words_of("--favor stats friday.json")
+  expect main() == 0
+  expect Stdout.out == friday_report.utf8_lossy()
+    .replace("could do better.\n", "could do better.\nThe favor for stats {too_costly}\n")
+}
+
+test "a forecast favors the job at a later minute" {
+  expect_saved_answers("--favor thesis --forecast 300", "thesis_fits_later.json")
 }
 
 test "one job is answered for with the favor, and a queue without the favored job is refused" {
@@ -192,8 +288,22 @@ test "a favored job that's missing is named, whatever job is asked about" {
   expect Log.lines == ["idle-nodes: thesis_missing.json: no job is named {missing}"]
 }
 
-test "a forecast favors the job at a later minute" {
-  expect_saved_answers("--favor thesis --forecast 300", "thesis_fits_later.json")
+test "a favor that's turned down is named under any job's answer, unless that job is running" {
+  Env.arguments = words_of(
+    "--favor thesis --job a thesis_too_costly.json thesis_replaces_a.json thesis_too_costly_a_running.json"
+  )
+  expect main() == 0 and Stdout.out == """
+    == thesis_too_costly.json ==
+    a starts now on n1.
+    The favor for thesis {too_costly}
+
+    == thesis_replaces_a.json ==
+    a waits. Other fillers got the room. No machine has 8 cores free.
+
+    == thesis_too_costly_a_running.json ==
+    a is running, with 30m left.
+
+    """
 }
 
 test "a favored job's row of the forecast has the favor, now or later" {
@@ -211,33 +321,6 @@ test "a favored job's row of the forecast has the favor, now or later" {
 
     Forecast for 5h, if no jobs arrive and each uses its whole limit:
       thesis  old in 3h  new now  on n1
-
-    """
-}
-
-const too_costly = "is turned down. Every choice with it leaves more cores idle than the old one."
-
-test "a favor that's turned down is named under the line that compares the choices" {
-  Env.arguments = words_of("--favor stats friday.json")
-  expect main() == 0
-  expect Stdout.out == friday_report.utf8_lossy()
-    .replace("could do better.\n", "could do better.\nThe favor for stats {too_costly}\n")
-}
-
-test "a favor that's turned down is named under any job's answer, unless that job is running" {
-  Env.arguments = words_of(
-    "--favor thesis --job a thesis_too_costly.json thesis_replaces_a.json thesis_too_costly_a_running.json"
-  )
-  expect main() == 0 and Stdout.out == """
-    == thesis_too_costly.json ==
-    a starts now on n1.
-    The favor for thesis {too_costly}
-
-    == thesis_replaces_a.json ==
-    a waits. Other fillers got the room. No machine has 8 cores free.
-
-    == thesis_too_costly_a_running.json ==
-    a is running, with 30m left.
 
     """
 }
@@ -261,97 +344,4 @@ test "a favor that's only turned down at a later minute isn't named" {
       thesis  old in 1h 30m  new in 1h 30m  on n1 after a
 
     """
-}
-
-test "an option that's given twice is a wrong command line" {
-  (arguments, option) = each(
-    ("--favor mesh --favor render --job mesh", "--favor"),
-    ("--job=mesh --forecast 60 --job mesh", "--job"),
-    ("--forecast=60 --forecast=60", "--forecast"),
-    ("--effort 1 nothing_waiting.json --effort 2", "--effort"),
-  )
-
-  Env.arguments = words_of("{arguments} friday.json")
-  expect main() == 2 and Stdout.out == "" and Log.lines[0].contains("{option} was given twice")
-}
-
-test "a queue may be named twice" {
-  Env.arguments = ["friday.json", "friday.json"]
-  expect main() == 0 and Stdout.out == "{friday_report.utf8_lossy()}\n{friday_report.utf8_lossy()}"
-}
-
-test "one job's forecast may look as far ahead as there are minutes" {
-  Env.arguments = words_of("--job fluid --forecast 2147483647 friday.json")
-  expect main() == 0 and Stdout.out == """
-    == friday.json ==
-    fluid starts now on n2, n3.
-
-    Forecast for 35791394h 7m, if no jobs arrive and each uses its whole limit:
-      fluid  old in 13h 30m  new now  on n2, n3
-
-    """
-}
-
-fn saved(queue: Queue) -> List<u8> {
-  machines = queue.machines.map(each => "\{\"name\": \"{each.name}\", {fields(each.capacity)}}")
-  running = List.filled_by(queue.running.size, at => {
-    job = queue.running[at]
-    on = job.machines.map(machine => "\"{queue.machines[machine].name}\"").join(", ")
-    "\{\"name\": \"r{at}\", \"on\": [{on}], {fields(job.need)}, \"minutes_left\": {job.minutes_left}}"
-  })
-
-  waiting = queue.waiting.map(job => {
-    times = "\"limit_minutes\": {job.time_limit}, \"waited_minutes\": 0"
-    "\{\"name\": \"{job.name}\", \"machines\": {job.machine_count}, {fields(job.need)}, {times}}"
-  })
-
-  concat([
-    "\{\"machines\": [{machines.join(", ")}], ",
-    "\"running\": [{running.join(", ")}], \"waiting\": [{waiting.join(", ")}]}",
-  ])
-}
-
-fn fields(amount: Amount) -> Text { "\"cores\": {amount.cores}, \"memory_mb\": {amount.memory}" }
-
-// Returns what's printed for queue.json, and how many times the old scheduler was asked.
-fn run_with(options: Str) -> (Text, Int) {
-  (printed, asked) = (Stdout.out.size, OldScheduler.schedule.calls.size)
-  Env.arguments = words_of("--effort 1 {options} queue.json")
-  expect main() == 0
-  (Stdout.out[printed..].utf8_lossy(), OldScheduler.schedule.calls.size - asked)
-}
-
-fn row_for(name: Str, text: Str) -> List<Text> {
-  words_of(
-    text.lines().last_where(line => line.starts_with("  {name} ")) else panic("it has a row")
-  )
-}
-
-test "one job gets the whole forecast's row, for no more work than it takes to reach its start" {
-  set_time_limit(120s)
-  var never_runs = 0, saved_work = 0
-  for seed in 0..100 {
-    queue = random_queue(u64(seed), max_jobs: 12)
-    Fs.files["queue.json"] = saved(queue)
-    favor = if seed % 2 == 0 { "" } else { "--favor {queue.waiting[queue.waiting.size / 2].name}" }
-    ahead = if seed % 5 == 0 { 4 } else { 59 }
-    (whole, asked_for_all) = run_with("{favor} --forecast {ahead}")
-    for job in queue.waiting {
-      (alone, asked) = run_with("{favor} --forecast {ahead} --job {job.name}")
-      row = row_for(job.name, alone)
-      expect row == row_for(job.name, whole)
-      if row.has("later") { continue }
-
-      minutes = row.filter_map(word => word.strip_suffix("m")?.to_int()).max() else 1
-      shortest = if row.has("never") { "--job {job.name}" } else { "--forecast {minutes}" }
-      expect asked <= run_with("{favor} {shortest}").1
-      if row.has("never") { never_runs += 1 } else if asked < asked_for_all { saved_work += 1 }
-    }
-  }
-
-  expect never_runs >= 30 and saved_work >= 200  // Otherwise these queues would show too little.
-}
-
-test "three wide jobs that fill 64 uneven machines all start" {
-  expect_saved_answers("", "uneven_machines.json")
 }
