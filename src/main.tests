@@ -14,7 +14,6 @@ const cases = embed "cases/"
 fn saved_queues() -> FakeDisk {
   var disk = FakeDisk.new()
   disk.files["friday.json"] = friday
-  disk.files["empty.json"] = copy `{"machines": []}`.bytes
   disk.files["cut.json"] = friday[..1]
   for (name, contents) in cases { disk.files[name] = contents }
   disk
@@ -43,6 +42,14 @@ test "the example's report" {
   expect main() == 0 and Stdout.out == friday_report.utf8_lossy() and Log.lines.is_empty()
 }
 
+test "older jobs start in turn, and one that can never run holds nobody up" {
+  expect_saved_answers("", "starts_in_turn.json")
+}
+
+test "a job that needs several machines is given each kind of reason" {
+  expect_saved_answers("", "too_few_machines.json")
+}
+
 test "three wide jobs that fill 64 uneven machines all start" {
   expect_saved_answers("", "uneven_machines.json")
 }
@@ -63,6 +70,14 @@ test "a bad queue doesn't stop the others" {
     "idle-nodes: missing.json: no such file or folder",
     "idle-nodes: cut.json: must be JSON, but ends too soon",
   ]
+}
+
+test "an overbooked queue leaves no trace between the reports around it" {
+  empty = Fs.files["empty.txt"].utf8_lossy()
+  Env.arguments = ["empty.json", "overbooked.json", "empty.json"]
+  expect main() == 1 and Stdout.out == "{empty}\n{empty}"
+  expect Log.lines
+    == ["idle-nodes: overbooked.json: the jobs running on n1 hold more memory than it has"]
 }
 
 test "nothing is shown of a schedule that breaks a rule" {
@@ -184,6 +199,24 @@ test "a job that starts now, or never, has a row too" {
   expect main() == 0 and Stdout.out.ends_with("its whole limit:\n  {name}  {row}\n")
 }
 
+test "a job's name may begin with a dash" {
+  Env.arguments = words_of("--job=-x --forecast 45 dash_reserved.json dash_too_large.json")
+  expect main() == 0 and Stdout.out == """
+    == dash_reserved.json ==
+    -x waits. It's first in line, and has the reserved start.
+
+    Forecast for 45m, if no jobs arrive and each uses its whole limit:
+      -x  old in 45m  new in 45m  on n1 after z
+
+    == dash_too_large.json ==
+    -x waits. It can never run here. No machine has 4 cores and 4,097 MB.
+
+    Forecast for 45m, if no jobs arrive and each uses its whole limit:
+      -x  old never  new never
+
+    """
+}
+
 test "one job's forecast may look as far ahead as there are minutes" {
   Env.arguments = words_of("--job fluid --forecast 2147483647 friday.json")
   expect main() == 0 and Stdout.out == """
@@ -249,6 +282,10 @@ test "a job is favored if other fillers got its room" {
   expect_saved_answers("--favor thesis", queue)
 }
 
+test "a favor may cost cores, or bring the old choice back" {
+  expect_saved_answers("--favor {each("thesis", "first")}", "thesis_costs_a_core.json")
+}
+
 test "a favor changes nothing for a job that other fillers didn't keep out" {
   expect_saved_answers(
     "--favor thesis",
@@ -286,6 +323,12 @@ test "a favored job that's missing is named, whatever job is asked about" {
   Env.arguments = words_of("--favor thesis --job {job} thesis_missing.json")
   expect main() == 1 and Stdout.out == ""
   expect Log.lines == ["idle-nodes: thesis_missing.json: no job is named {missing}"]
+}
+
+test "a queue without the favored job is refused, even if the job asked about is running" {
+  Env.arguments = words_of("--favor nobody --job sim thesis_costs_a_core.json")
+  expect main() == 1 and Stdout.out == ""
+  expect Log.lines == ["idle-nodes: thesis_costs_a_core.json: no job is named nobody"]
 }
 
 test "a favor that's turned down is named under any job's answer, unless that job is running" {
