@@ -1,6 +1,7 @@
 import random
 import ./model { Model }
 import ./old_scheduler { Front }
+import ./positions { positions }
 import ./queue { Amount, Reservation, WaitingJob }
 import ./samples { gap_with, machine, random_queue, running, waiting }
 
@@ -168,11 +169,7 @@ fn queue_with_hidden_set(seed: u64, machine_count: Size) -> (Queue, List<Start>)
     queue.running.push(running([at], 7, 0, 3))
   }
 
-  reservation = Reservation {
-    job: 0,
-    machines: List.filled_by(machine_count, at => Size(at)),
-    at: 3,
-  }
+  reservation = Reservation { job: 0, machines: positions(machine_count), at: 3 }
 
   var model = Model(queue, [], reservation)
   for _ in 0..4 * machine_count {
@@ -306,7 +303,7 @@ test "jobs that each fill a machine replace one that part-fills most of them" {
 // A few wide jobs are put on machines at random, and each machine is left with just the room that
 // they take, now and after the gap. So they fit together, leave no core idle, and can hardly move.
 fn queue_with_exact_fit(seed: u64, machine_count: Size, job_count: Int) -> Queue {
-  var rng = random.new(seed), machines = List.filled_by(machine_count, at => Size(at))
+  var rng = random.new(seed), machines = positions(machine_count)
   var taken = List.filled(machine_count, Amount { cores: 0, memory: 0 })
   var lasting = List.filled(machine_count, 0)
   large = waiting("large", 200, 0, 9, machine_count)

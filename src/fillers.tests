@@ -1,3 +1,5 @@
+import ./positions { positions }
+
 fn supply(cores: Int, machine_count: Int, count: Size) -> Supply {
   need = Amount { cores, memory: 1 }
   Supply { shape: Shape { machine_count, need, outlasts_gap: false }, count }
@@ -13,7 +15,7 @@ test "a job that's needed is never dropped, however soon the search stops" {
   })
 
   supplies = [supply(5, width, count: 2), supply(4, 1, count: 99)]
-  guess = Filler { supply: 0, machines: List.filled_by(width, at => Size(at)) }
+  guess = Filler { supply: 0, machines: positions(width) }
   (best, _) = search(rooms, supplies, [guess], max_steps, needs_first: true)
   expect best.any(filler => filler.supply == 0)
   if max_steps == 1_000_000 {

@@ -6,6 +6,7 @@ import ./fairness {
   reserved_job_is_due,
 }
 import ./plan { Plan, never_overbooked }
+import ./positions { positions }
 import ./promises {
   Resource, held_by, is_complete, load_only_falls, running_load, share, started_load, unused,
 }
@@ -180,7 +181,7 @@ fn Play.new(plan: Plan) -> Play {
   claim result.is_new()
 
   proof running_jobs_fit(plan)
-  Play { queue: plan.queue, waiting: List.filled_by(plan.queue.waiting.size, job => Size(job)) }
+  Play { queue: plan.queue, waiting: positions(plan.queue.waiting.size) }
 }
 
 // The queue as it would be saved at this minute, before any more jobs start.

@@ -2,7 +2,7 @@
 part of report
 
 pub fn forecast_report(ahead: Forecast) -> Text {
-  jobs = List.filled_by(ahead.chosen.queue.waiting.size, job => Size(job))
+  jobs = positions(ahead.chosen.queue.waiting.size)
   (first_fit, chosen) = (outcomes(ahead.first_fit, jobs), outcomes(ahead.chosen, jobs))
   sooner = jobs.count(job => chosen[job].is_before(first_fit[job])).with_noun("job")
   later = jobs.count(job => first_fit[job].is_before(chosen[job])).with_noun("job")

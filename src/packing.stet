@@ -8,6 +8,7 @@ import ./placements {
   total_by_machine, uses_only_idle, without_machine,
 }
 import ./plan { Room, idle_in }
+import ./positions { positions }
 import ./queue { Amount, Need, Positive }
 
 part proofs/branching, proofs/pruning, proofs/setup, proofs/walking
@@ -92,7 +93,7 @@ fn Search.new(given: [Room], supplies: [Supply], to_beat: Int, steps: Int) -> Se
 
   // With the tightest room first, large rooms are saved for large jobs, and equal ones are
   // together.
-  var machines = List.filled_by(given.size, at => Size(at))
+  var machines = positions(given.size)
   machines.retain(at => given[at].now.cores > 0)
   machines.sort_by(at => (given[at].now.cores, given[at].now.memory, given[at].later.cores))
   rooms = machines.map(at => given[at])

@@ -1,5 +1,6 @@
 // The jobs that start now, and the room that they leave. Every choice, from C or from the search,
 // becomes a Plan one start at a time, and a start that would break a rule is refused.
+import ./positions { positions }
 import ./promises {
   Resource, are_distinct, is_complete, load_only_falls, running_load, share, unused,
 }
@@ -175,7 +176,7 @@ pub fn Plan.is_undecided(self, job: Size) -> Bool {
 }
 
 pub fn Plan.machines_with_room(self, job: WaitingJob) -> List<Size> {
-  List.filled_by(@rooms.size, machine => Size(machine)).filter(machine => @has_room(machine, job))
+  positions(@rooms.size).filter(machine => @has_room(machine, job))
 }
 
 // Whether the job could be added to this plan.

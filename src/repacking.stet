@@ -3,6 +3,7 @@
 import random
 import ./packing { Filler, Supply }
 import ./plan { Room }
+import ./positions { positions }
 
 // These tune the search. They were chosen on generated queues of 4 to 2,000 machines.
 const max_partners = 3
@@ -25,7 +26,7 @@ pub fn improve(
 
   // The seed is fixed, so that the same queue always gets the same report.
   var rng = random.new(1), fruitless = 0
-  open = List.filled_by(rooms.size, at => Size(at)).filter(at => rooms[at].now.cores > 0)
+  open = positions(rooms.size).filter(at => rooms[at].now.cores > 0)
   while steps > 0
       and not supplies.is_empty()
       and fruitless < fruitless_rounds_per_machine * open.size {

@@ -4,6 +4,7 @@ import ./comparison { Comparison }
 import ./fairness { fits_when_empty }
 import ./forecast { Forecast, Play, TimedStart }
 import ./plan { Plan }
+import ./positions { positions }
 import ./queue { Amount, Queue, RunningJob, Start, WaitingJob }
 import ./reasons { Reason, Wait, wait_of }
 

@@ -122,8 +122,7 @@ test "a favored job that's passed over is always told why, truly, however soon t
 
       expect lines == ["{opening} Every choice with it leaves more cores idle than the old one."]
       gap = comparison.gap
-      others = List
-        .filled_by(queue.waiting.size, at => Size(at))
+      others = positions(queue.waiting.size)
         .filter(at => at != index and gap.is_undecided(at))
         .map(at => queue.waiting[at])
       fewest_idle = Model(queue, gap.starts, gap.reservation).fewest_idle_with(job, others)

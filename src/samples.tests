@@ -1,5 +1,6 @@
 // Queues for the tests.
 import random
+import ./positions { positions }
 import ./queue { Amount, Count, Machine, Positive, Queue, RunningJob, WaitingJob }
 
 pub fn machine(name: Str, cores: Count, memory: Count) -> Machine {
@@ -40,9 +41,7 @@ pub fn random_queue(seed: u64, max_machines: Int = 4, max_jobs: Int = 7) -> Queu
   var free = queue.machines.map(each => each.capacity)
   for _ in 0..rng.between(0, machine_count + 1) {
     need = Amount { cores: rng.between(1, 3), memory: rng.between(0, 3) }
-    on = List
-      .filled_by(machine_count, at => Size(at))
-      .filter(at => free[at].covers(need) and rng.chance(0.5))
+    on = positions(machine_count).filter(at => free[at].covers(need) and rng.chance(0.5))
     if on.is_empty() { continue }
     for at in on { free[at] = free[at].minus(need) }
     queue.running.push(running(on, need.cores, need.memory, rng.between(1, 4)))

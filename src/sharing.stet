@@ -3,6 +3,7 @@
 // Here each machine picks a mix of the jobs, and a job that's short of machines bids more for them.
 import ./packing { Filler, Shape, Supply }
 import ./plan { Room }
+import ./positions { positions }
 
 // These tune the search. They were chosen on generated queues of 12 to 2,000 machines.
 const max_jobs = 10  // One more would double the sets to try, and the mixes for each machine.
@@ -178,7 +179,7 @@ fn Auction.is_hopeless(self) -> Bool {
 }
 
 fn Auction.fillers(self) -> List<Filler> {
-  machines = List.filled_by(@picks.size, at => Size(at))
+  machines = positions(@picks.size)
   List.filled_by(@jobs.size, job => Filler {
     supply: @jobs[job].supply,
     machines: machines.filter(at => @picks[at].has(job))[..@jobs[job].shape.machine_count],

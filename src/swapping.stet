@@ -4,6 +4,7 @@
 import random
 import ./packing { Filler, Shape, Supply }
 import ./plan { Room }
+import ./positions { positions }
 
 // These tune the search. They were chosen on generated queues of 8 to 5,000 machines.
 const max_newcomers = 3
@@ -60,8 +61,7 @@ pub fn force_first(rooms: [Room], supplies: [Supply], fillers: [Filler]) -> List
   }
 
   shape = supplies[0].shape
-  machines = List
-    .filled_by(rooms.size, at => Size(at))
+  machines = positions(rooms.size)
     .filter(at => rooms[at].fits(shape.need, shape.outlasts_gap))
     .sorted_by(at => cores_lost(rooms[at].minus(shape.need, shape.outlasts_gap), held[at]))
 
@@ -127,7 +127,7 @@ fn Draft.vary(edit self, fillers: [Filler], edit rng: random.Rng, edit steps: In
   // did, a wide filler that was dropped would just take its place back.
   is_by_size = rng.chance(0.5)
   priorities = sizes.map(size => rng.float() * if is_by_size { size } else { 1.0 })
-  order = List.filled_by(sizes.size, at => Size(at)).sorted_by(supply => -priorities[supply])
+  order = positions(sizes.size).sorted_by(supply => -priorities[supply])
   steps -= steps_to_order * order.size
 
   var misses = 0
