@@ -1,12 +1,13 @@
 // Limits how many cores any set of fillers could use, for when the search can't try every set. Each
 // limit is the best answer to an easier problem.
-import ./packing { Shape, Supply }
+import ./packing
 import ./placements {
   Measure, Placement, Rival, cores_used, fit_in, fits_alone, is_ceiling, is_packing, load,
   stays_under, total_by_machine, uses_only_idle, worth_at_most,
 }
 import ./plan { Room, idle_in }
 import ./queue { Need }
+import ./stock { Shape, Supply }
 
 part proofs/ceiling
 

@@ -1,7 +1,7 @@
 // Proposes fillers for a gap. Those aren't trusted, since a Plan checks every start. But nothing
 // could check a limit on all other sets, so that is proved.
 import ./ceiling
-import ./packing { Filler, Shape, Supply }
+import ./packing
 import ./placements {
   Measure, Placement, Rival, are_among, cores_used, counts, fit_in, is_ceiling_for, load,
   needs_as_many_rooms, space, stays_under, total_by_machine,
@@ -11,6 +11,7 @@ import ./promises { started_load }
 import ./queue { Amount, Start }
 import ./repacking
 import ./sharing
+import ./stock { Filler, Shape, Supply }
 import ./swapping
 
 part proofs/fillers

@@ -9,19 +9,10 @@ import ./placements {
 }
 import ./plan { Room, idle_in }
 import ./positions { positions }
-import ./queue { Amount, Need, Positive }
+import ./queue { Amount, Need }
+import ./stock { Filler, Shape, Supply }
 
 part proofs/branching, proofs/pruning, proofs/setup, proofs/walking
-
-// All that the search needs to know of a job. Jobs of one shape are interchangeable.
-pub data Shape { machine_count: Positive, need: Need, outlasts_gap: Bool }
-
-pub fn Shape.cores(self) -> Int { @machine_count * @need.cores }
-
-pub data Supply { shape: Shape, count: Size }
-
-// `supply` and `machines` are positions in the lists that were given to `pack`.
-pub data Filler { supply: Size, machines: List<Size> }
 
 pub data Outcome {
   fillers: List<Filler>?,  // None if nothing beat `to_beat`.
@@ -107,9 +98,7 @@ fn Search.new(given: [Room], supplies: [Supply], to_beat: Int, steps: Int) -> Se
 
     shape = each.shape
     if each.count == 0 or shape.machine_count > rooms.size { continue }
-    if rooms.count(room => room.fits(shape.need, shape.outlasts_gap)) < shape.machine_count {
-      continue
-    }
+    if rooms.count(room => shape.fits(room)) < shape.machine_count { continue }
 
     kinds.push(Kind {
       supply,
@@ -265,7 +254,7 @@ fn Search.find_room(self, kind: Kind, from: Size, tried: Room?) -> Size? {
       and owed == owed_at_first - rooms_for(@rooms[min(unskipped, at)..at], kind.shape)
 
     room = @rooms[at]
-    if not room.fits(kind.shape.need, kind.shape.outlasts_gap) { continue }
+    if not kind.shape.fits(room) { continue }
     if first is none {
       if room == tried { continue }
       first = at
@@ -302,7 +291,7 @@ fn Search.place(edit self, piece: Piece) -> Piece {
 
   proof go_down(@root, @pieces, piece, @bar())
   shape = @kinds[piece.kind].shape
-  @rooms[piece.room] = @rooms[piece.room].minus(shape.need, shape.outlasts_gap)
+  @rooms[piece.room] = shape.placed_in(@rooms[piece.room])
   @kinds[piece.kind].placed += 1
   @cores += shape.need.cores
   @pieces.push(piece)
@@ -332,7 +321,7 @@ fn Search.take_back(edit self) -> Piece? {
   piece = try @pieces.pop()
   proof skip_settled(@node(), piece, @bar())
   shape = @kinds[piece.kind].shape
-  @rooms[piece.room] = @rooms[piece.room].plus(shape.need, shape.outlasts_gap)
+  @rooms[piece.room] = shape.removed_from(@rooms[piece.room])
   @kinds[piece.kind].placed -= 1
   @cores -= shape.need.cores
   piece

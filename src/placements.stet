@@ -1,7 +1,7 @@
 // Any set of fillers that a search could be compared with, in the terms that the claims for rule 5
 // use. None of this is built into the program.
-import ./packing { Shape, Supply }
 import ./plan { Room, idle_in }
+import ./stock { Shape, Supply }
 
 // One job of a set. `supply` and `machines` are positions in the lists of supplies and of rooms.
 pub spec data Placement { supply: Int, shape: Shape, machines: List<Int> }

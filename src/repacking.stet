@@ -1,9 +1,10 @@
 // Improves a set of fillers a few machines at a time. One search of a large cluster never gets far
 // from its first guess, but a search of three machines is quick and often exact.
 import random
-import ./packing { Filler, Supply }
+import ./packing
 import ./plan { Room }
 import ./positions { positions }
+import ./stock { Filler, Supply }
 
 // These tune the search. They were chosen on generated queues of 4 to 2,000 machines.
 const max_partners = 3
@@ -47,9 +48,7 @@ type Layout {
 
 fn Layout.add(edit self, take filler: Filler) {
   shape = @unused[filler.supply].shape
-  for at in filler.machines {
-    @rooms[at] = @rooms[at].minus(shape.need, shape.outlasts_gap)
-  }
+  for at in filler.machines { @rooms[at] = shape.placed_in(@rooms[at]) }
 
   @unused[filler.supply].count -= 1
   @fillers[filler.machines[0]].push(filler)
@@ -72,7 +71,7 @@ fn Layout.release(edit self, group: Set<Size>) -> List<Filler> {
 
   for filler in released {
     shape = @unused[filler.supply].shape
-    for at in filler.machines { @rooms[at] = @rooms[at].plus(shape.need, shape.outlasts_gap) }
+    for at in filler.machines { @rooms[at] = shape.removed_from(@rooms[at]) }
     @unused[filler.supply].count += 1
   }
 

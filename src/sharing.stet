@@ -1,9 +1,9 @@
 // Improves a set of fillers by sharing the machines out among a few wide jobs. The other searches
 // place one job at a time, and on uneven machines it takes some that a later job can't do without.
 // Here each machine picks a mix of the jobs, and a job that's short of machines bids more for them.
-import ./packing { Filler, Shape, Supply }
 import ./plan { Room }
 import ./positions { positions }
+import ./stock { Filler, Shape, Supply }
 
 // These tune the search. They were chosen on generated queues of 12 to 2,000 machines.
 const max_jobs = 10  // One more would double the sets to try, and the mixes for each machine.
@@ -43,8 +43,6 @@ pub fn improve(
 }
 
 data Job { supply: Size, shape: Shape }
-
-fn Job.fits(self, room: Room) -> Bool { room.fits(@shape.need, @shape.outlasts_gap) }
 
 fn cores_of(jobs: [Job]) -> Int { jobs.sum(job => job.shape.cores()) }
 
@@ -106,9 +104,9 @@ fn full_mixes(room: Room, jobs: [Job], edit steps: Int) -> List<Mix> {
   for at, job in jobs {
     for earlier in 0..fitting.size {
       (mix, left) = fitting[earlier]
-      if not job.fits(left) { continue }
+      if not job.shape.fits(left) { continue }
       larger = Mix { bits: mix.bits | (1 << at) }
-      fitting.push((larger, left.minus(job.shape.need, job.shape.outlasts_gap)))
+      fitting.push((larger, job.shape.placed_in(left)))
     }
   }
 
@@ -118,7 +116,7 @@ fn full_mixes(room: Room, jobs: [Job], edit steps: Int) -> List<Mix> {
 
 fn is_full(mix: Mix, left: Room, jobs: [Job]) -> Bool {
   for at, job in jobs {
-    if not mix.has(at) and job.fits(left) { return false }
+    if not mix.has(at) and job.shape.fits(left) { return false }
   }
 
   true

@@ -2,9 +2,9 @@
 // search to try them all, and it spans more machines than repacking can handle. So here each job is
 // only tried on the machines that suit it best, and the steps go to trying different sets.
 import random
-import ./packing { Filler, Shape, Supply }
 import ./plan { Room }
 import ./positions { positions }
+import ./stock { Filler, Shape, Supply }
 
 // These tune the search. They were chosen on generated queues of 8 to 5,000 machines.
 const max_newcomers = 3
@@ -62,8 +62,8 @@ pub fn force_first(rooms: [Room], supplies: [Supply], fillers: [Filler]) -> List
 
   shape = supplies[0].shape
   machines = positions(rooms.size)
-    .filter(at => rooms[at].fits(shape.need, shape.outlasts_gap))
-    .sorted_by(at => cores_lost(rooms[at].minus(shape.need, shape.outlasts_gap), held[at]))
+    .filter(at => shape.fits(rooms[at]))
+    .sorted_by(at => cores_lost(shape.placed_in(rooms[at]), held[at]))
 
   var draft = Draft { rooms, unused: supplies }
   draft.add(Filler { supply: 0, machines: machines[..shape.machine_count] })
@@ -78,11 +78,7 @@ pub fn force_first(rooms: [Room], supplies: [Supply], fillers: [Filler]) -> List
 fn cores_lost(room: Room, jobs: [Shape]) -> Int {
   var left = room, lost = 0
   for job in jobs {
-    if left.fits(job.need, job.outlasts_gap) {
-      left = left.minus(job.need, job.outlasts_gap)
-    } else {
-      lost += job.cores()
-    }
+    if job.fits(left) { left = job.placed_in(left) } else { lost += job.cores() }
   }
 
   lost
@@ -92,9 +88,7 @@ type Draft { rooms: List<Room>, unused: List<Supply>, fillers: List<Filler> = []
 
 fn Draft.add(edit self, take filler: Filler) {
   shape = @unused[filler.supply].shape
-  for at in filler.machines {
-    @rooms[at] = @rooms[at].minus(shape.need, shape.outlasts_gap)
-  }
+  for at in filler.machines { @rooms[at] = shape.placed_in(@rooms[at]) }
 
   @unused[filler.supply].count -= 1
   @cores += shape.cores()
@@ -103,7 +97,7 @@ fn Draft.add(edit self, take filler: Filler) {
 
 fn Draft.can_add(self, filler: Filler) -> Bool {
   Supply { shape, count } = @unused[filler.supply]
-  count > 0 and filler.machines.all(at => @rooms[at].fits(shape.need, shape.outlasts_gap))
+  count > 0 and filler.machines.all(at => shape.fits(@rooms[at]))
 }
 
 // Gives a few jobs the first pick of the machines, keeps some of the fillers that still fit beside
@@ -163,7 +157,7 @@ fn Draft.start(edit self, supply: Size, count: Size, edit rng: random.Rng, edit 
   for offset in 0..@rooms.size {
     steps -= 1
     at = Size((first + offset) % @rooms.size)
-    if not @rooms[at].fits(shape.need, shape.outlasts_gap) { continue }
+    if not shape.fits(@rooms[at]) { continue }
     ranked.push((preference.rank(@rooms[at]), at))
     if ranked.size == choices_per_machine * shape.machine_count * count { break }
   }
@@ -181,7 +175,7 @@ fn Draft.start(edit self, supply: Size, count: Size, edit rng: random.Rng, edit 
 
     @add(Filler { supply, machines })
     for at in machines {
-      if @rooms[at].fits(shape.need, shape.outlasts_gap) {
+      if shape.fits(@rooms[at]) {
         open.push((preference.rank(@rooms[at]), at), (a, b) => a < b)
       }
     }
