@@ -1,9 +1,5 @@
 import ./positions { positions }
-
-fn supply(cores: Int, machine_count: Int, count: Size) -> Supply {
-  need = Amount { cores, memory: 1 }
-  Supply { shape: Shape { machine_count, need, outlasts_gap: false }, count }
-}
+import ./samples { supply }
 
 // Every part of the search would gain by dropping the job of 5 cores.
 test "a job that's needed is never dropped, however soon the search stops" {
@@ -14,7 +10,7 @@ test "a job that's needed is never dropped, however soon the search stops" {
     Room { now: free, later: free }
   })
 
-  supplies = [supply(5, width, count: 2), supply(4, 1, count: 99)]
+  supplies = [supply(5, 1, count: 2, machine_count: width), supply(4, 1, count: 99)]
   guess = Filler { supply: 0, machines: positions(width) }
   (best, _) = search(rooms, supplies, [guess], max_steps, needs_first: true)
   expect best.any(filler => filler.supply == 0)

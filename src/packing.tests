@@ -1,17 +1,8 @@
 import random
+import ./samples { supply }
 
 fn room(cores: Int, memory: Int, spare_cores: Int = 99, spare_memory: Int = 99) -> Room {
   Room { now: Amount { cores, memory }, later: Amount { cores: spare_cores, memory: spare_memory } }
-}
-
-fn supply(
-  cores: Int,
-  memory: Int,
-  count: Size = 1,
-  machine_count: Int = 1,
-  outlasts_gap: Bool = false,
-) -> Supply {
-  Supply { shape: Shape { machine_count, need: Amount { cores, memory }, outlasts_gap }, count }
 }
 
 fn packed(

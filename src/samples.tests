@@ -1,7 +1,8 @@
-// Queues for the tests.
+// Queues for the tests, and their parts.
 import random
 import ./positions { positions }
 import ./queue { Amount, Count, Machine, Positive, Queue, RunningJob, WaitingJob }
+import ./stock { Shape, Supply }
 
 pub fn machine(name: Str, cores: Count, memory: Count) -> Machine {
   Machine { name, capacity: Amount { cores, memory } }
@@ -19,6 +20,16 @@ pub fn waiting(
   machine_count: Positive = 1,
 ) -> WaitingJob {
   WaitingJob { name, machine_count, need: Amount { cores, memory }, time_limit }
+}
+
+pub fn supply(
+  cores: Int,
+  memory: Int,
+  count: Size = 1,
+  machine_count: Int = 1,
+  outlasts_gap: Bool = false,
+) -> Supply {
+  Supply { shape: Shape { machine_count, need: Amount { cores, memory }, outlasts_gap }, count }
 }
 
 // One machine has 8 cores free for 60 minutes. At that minute "large" takes all but 2 of its cores.

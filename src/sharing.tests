@@ -1,12 +1,11 @@
 // comparison.tests checks that these sets fit, and that they're found on larger clusters.
 import ./queue { Amount }
+import ./samples { supply }
 
-fn jobs_of(cores: Int, count: Size = 1) -> Supply {
-  need = Amount { cores, memory: cores }
-  Supply { shape: Shape { machine_count: 5, need, outlasts_gap: false }, count }
-}
+// Every job here takes all the machines.
+const width = 5
 
-// Returns the supply of each job that's chosen for 5 machines, starting from one of the first.
+// Returns the supply of each job that's chosen for the machines, starting from one of the first.
 fn chosen(
   cores: Int,
   supplies: [Supply],
@@ -14,29 +13,40 @@ fn chosen(
   max_steps: Int = 100_000,
 ) -> List<Size> {
   free = Amount { cores, memory: cores }
-  rooms = List.filled(5, Room { now: free, later: free })
-  first = Filler { supply: 0, machines: [0, 1, 2, 3, 4] }
+  rooms = List.filled(width, Room { now: free, later: free })
+  first = Filler { supply: 0, machines: positions(width) }
   var steps = max_steps
-  improve(rooms, supplies, [first], 5 * cores, edit steps, needs_first).map(filler => filler.supply)
+  improve(rooms, supplies, [first], width * cores, edit steps, needs_first)
+    .map(filler => filler.supply)
 }
 
 test "a job that's needed stays in the set, even if that costs cores" {
-  supplies = [jobs_of(5), jobs_of(4, count: 3), jobs_of(2)]
+  supplies = [
+    supply(5, 5, machine_count: width),
+    supply(4, 4, count: 3, machine_count: width),
+    supply(2, 2, machine_count: width),
+  ]
   expect chosen(8, supplies, needs_first: false) == [1, 1]
   expect chosen(8, supplies, needs_first: true) == [0, 2]
 }
 
 test "many small jobs like the needed one don't crowd out a large one" {
-  expect chosen(100, [jobs_of(1, count: 99), jobs_of(99)], needs_first: true) == [0, 1]
+  supplies = [supply(1, 1, count: 99, machine_count: width), supply(99, 99, machine_count: width)]
+  expect chosen(100, supplies, needs_first: true) == [0, 1]
 }
 
 test "the fillers stay if another set only ties, or there are no steps" {
-  expect chosen(8, [jobs_of(8), jobs_of(4, count: 2)], needs_first: false) == [0]
-  expect chosen(8, [jobs_of(5), jobs_of(4, count: 2)], needs_first: false, max_steps: 0) == [0]
+  pair = supply(4, 4, count: 2, machine_count: width)
+  expect chosen(8, [supply(8, 8, machine_count: width), pair], needs_first: false) == [0]
+  expect chosen(8, [supply(5, 5, machine_count: width), pair], needs_first: false, max_steps: 0)
+    == [0]
 }
 
 test "the largest numbers don't overflow" {
   most = 2_147_483_647
-  supplies = [jobs_of(most - 2, count: 1 << 40), jobs_of(most / 2, count: 1 << 40)]
+  supplies = [
+    supply(most - 2, most - 2, count: 1 << 40, machine_count: width),
+    supply(most / 2, most / 2, count: 1 << 40, machine_count: width),
+  ]
   expect chosen(most, supplies, needs_first: false) == [1, 1]
 }
