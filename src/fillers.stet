@@ -6,12 +6,12 @@ import ./placements {
   Measure, Placement, Rival, are_among, cores_used, counts, fit_in, is_ceiling_for, load,
   needs_as_many_rooms, space, stays_under, total_by_machine,
 }
-import ./plan { Plan, Room, idle_in }
+import ./plan { Plan, idle_in }
 import ./promises { started_load }
 import ./queue { Amount, Start }
 import ./repacking
 import ./sharing
-import ./stock { Filler, Shape, Supply }
+import ./stock { Filler, Shape, Stock, Supply }
 import ./swapping
 
 part proofs/fillers
@@ -27,13 +27,14 @@ pub fn propose(gap: Plan, first_fit: [Start], max_steps: Int) -> Proposal {
 
   candidates = candidates_for(gap)
   supplies = candidates.map(group => Supply { shape: group.shape, count: group.jobs.size })
+  stock = Stock(gap.rooms, supplies)
   (best, most_cores) =
-    search(gap.rooms, supplies, as_fillers(first_fit, candidates), max_steps, needs_first: false)
+    search(stock, as_fillers(first_fit, candidates), max_steps, needs_first: false)
 
   prove every plan: Plan {
     if plan.builds_on(gap) { idle_in(gap.rooms) - most_cores <= idle_in(plan.rooms) }
   } by {
-    stays_above(gap, plan, candidates, supplies, most_cores, false)
+    stays_above(gap, plan, candidates, stock.supplies, most_cores, false)
   }
 
   Proposal { fillers: as_starts(best, candidates), fewest_idle: gap.idle_cores() - most_cores }
@@ -48,11 +49,12 @@ pub fn propose_with(job: Size, gap: Plan, earlier: [[Start]], max_steps: Int) ->
 
   candidates = candidates_favoring(job, gap)
   supplies = candidates.map(group => Supply { shape: group.shape, count: group.jobs.size })
+  stock = Stock(gap.rooms, supplies)
 
   guesses = earlier
-    .map(starts => swapping.force_first(gap.rooms, supplies, as_fillers(starts, candidates)))
-    .sorted_by(fillers => -cores_of(fillers, supplies))
-  (best, most_cores) = search(gap.rooms, supplies, guesses[0], max_steps, needs_first: true)
+    .map(starts => swapping.force_first(stock, as_fillers(starts, candidates)))
+    .sorted_by(fillers => -stock.cores_of(fillers))
+  (best, most_cores) = search(stock, guesses[0], max_steps, needs_first: true)
 
   prove every plan: Plan {
     if plan.builds_on(gap) and plan.starts.any(start => start.job == job) {
@@ -60,7 +62,7 @@ pub fn propose_with(job: Size, gap: Plan, earlier: [[Start]], max_steps: Int) ->
     }
   } by {
     draws_on_first(gap, plan, candidates, job)
-    stays_above(gap, plan, candidates, supplies, most_cores, true)
+    stays_above(gap, plan, candidates, stock.supplies, most_cores, true)
   }
 
   Proposal { fillers: as_starts(best, candidates), fewest_idle: gap.idle_cores() - most_cores }
@@ -68,39 +70,30 @@ pub fn propose_with(job: Size, gap: Plan, earlier: [[Start]], max_steps: Int) ->
 
 // Returns the best set that it finds, beginning with `guess`, and the most cores that any could
 // use. If it `needs_first`, only the sets that have a job of the first supply count.
-fn search(
-  rooms: [Room],
-  supplies: [Supply],
-  guess: [Filler],
-  max_steps: Int,
-  needs_first: Bool,
-) -> (List<Filler>, Int) {
-  claim is_ceiling_for(rooms, supplies, result.1, needs_first) and result.1 <= idle_in(rooms)
+fn search(stock: Stock, guess: [Filler], max_steps: Int, needs_first: Bool) -> (List<Filler>, Int) {
+  claim is_ceiling_for(stock.rooms, stock.supplies, result.1, needs_first)
+    and result.1 <= idle_in(stock.rooms)
 
   var steps = max_steps / 2
-  var best = repacking.improve(rooms, supplies, guess, edit steps, needs_first)
-  var most_cores = ceiling.most_cores(rooms, supplies, max_steps / 4)
+  var best = repacking.improve(stock, guess, edit steps, needs_first)
+  var most_cores = ceiling.most_cores(stock.rooms, stock.supplies, max_steps / 4)
 
   // Most queues have no use for sharing, and leave its steps to the next search.
   var shared_steps = max_steps / 16
-  best = sharing.improve(rooms, supplies, best, most_cores, edit shared_steps, needs_first)
-  cores = cores_of(best, supplies)
+  best = sharing.improve(stock, best, most_cores, edit shared_steps, needs_first)
+  cores = stock.cores_of(best)
 
   // A search of the whole cluster settles it, if that can finish.
   if cores < most_cores {
     steps += shared_steps + max_steps / 16
-    outcome = packing.pack(rooms, supplies, cores, edit steps, needs_first)
+    outcome = packing.pack(stock.rooms, stock.supplies, cores, edit steps, needs_first)
     if outcome.fillers is some(better) { best = better }
     if outcome.is_finished { most_cores = outcome.cores }
   }
 
   // If it couldn't finish, it may have spent all its steps on where to put one wide job.
   steps = max_steps / 8
-  (swapping.improve(rooms, supplies, best, most_cores, edit steps, needs_first), most_cores)
-}
-
-fn cores_of(fillers: [Filler], supplies: [Supply]) -> Int {
-  fillers.sum(filler => supplies[filler.supply].shape.cores())
+  (swapping.improve(stock, best, most_cores, edit steps, needs_first), most_cores)
 }
 
 // The waiting jobs of one shape, oldest first, unless one is favored.

@@ -2,9 +2,8 @@
 // from its first guess, but a search of three machines is quick and often exact.
 import random
 import ./packing
-import ./plan { Room }
 import ./positions { positions }
-import ./stock { Filler, Supply }
+import ./stock { Filler, Stock, Supply }
 
 // These tune the search. They were chosen on generated queues of 4 to 2,000 machines.
 const max_partners = 3
@@ -15,21 +14,20 @@ const fruitless_rounds_per_machine = 100
 // Returns fillers that use at least as many cores as the ones given, which have to fit. If it
 // `needs_first`, they have a job of the first supply, as the ones given must.
 pub fn improve(
-  rooms: [Room],
-  supplies: [Supply],
+  stock: Stock,
   fillers: [Filler],
   edit steps: Int,
   needs_first: Bool,
 ) -> List<Filler> {
-  needed: Supply? = if needs_first { supplies[0] } else { none }
-  var layout = Layout { rooms, unused: supplies, fillers: List.filled(rooms.size, []), needed }
+  needed: Supply? = if needs_first { stock.supplies[0] } else { none }
+  var layout = Layout { left: stock, fillers: List.filled(stock.rooms.size, []), needed }
   for filler in fillers { layout.add(filler) }
 
   // The seed is fixed, so that the same queue always gets the same report.
   var rng = random.new(1), fruitless = 0
-  open = positions(rooms.size).filter(at => rooms[at].now.cores > 0)
+  open = positions(stock.rooms.size).filter(at => stock.rooms[at].now.cores > 0)
   while steps > 0
-      and not supplies.is_empty()
+      and not stock.supplies.is_empty()
       and fruitless < fruitless_rounds_per_machine * open.size {
     group = layout.pick_group(open, edit rng)
     gain = layout.repack(group, edit rng, edit steps)
@@ -40,17 +38,13 @@ pub fn improve(
 }
 
 type Layout {
-  rooms: List<Room>,
-  unused: List<Supply>,
+  left: Stock,                  // What the fillers leave.
   fillers: List<List<Filler>>,  // Each is listed under the first of its machines.
   needed: Supply?,              // The whole of the first supply, if that can't all go unused.
 }
 
 fn Layout.add(edit self, take filler: Filler) {
-  shape = @unused[filler.supply].shape
-  for at in filler.machines { @rooms[at] = shape.placed_in(@rooms[at]) }
-
-  @unused[filler.supply].count -= 1
+  @left.place(filler)
   @fillers[filler.machines[0]].push(filler)
 }
 
@@ -69,12 +63,7 @@ fn Layout.release(edit self, group: Set<Size>) -> List<Filler> {
     }
   }
 
-  for filler in released {
-    shape = @unused[filler.supply].shape
-    for at in filler.machines { @rooms[at] = shape.removed_from(@rooms[at]) }
-    @unused[filler.supply].count += 1
-  }
-
+  for filler in released { @left.take_back(filler) }
   released
 }
 
@@ -95,26 +84,26 @@ fn Layout.pick_group(self, open: [Size], edit rng: random.Rng) -> Set<Size> {
 fn Layout.repack(edit self, group: Set<Size>, edit rng: random.Rng, edit steps: Int) -> Int {
   machines = group.keys()
   steps -= machines.size
-  if machines.all(at => @rooms[at].now.cores == 0) { return 0 }
+  if machines.all(at => @left.rooms[at].now.cores == 0) { return 0 }
 
   released = @release(group)
-  before = released.sum(filler => @unused[filler.supply].shape.cores())
+  before = @left.cores_of(released)
   var offered = released.map(filler => filler.supply)
-  for _ in 0..supplies_per_round { offered.push(rng.below(@unused.size)) }
+  for _ in 0..supplies_per_round { offered.push(rng.below(@left.supplies.size)) }
   offered.sort()
   offered.dedup()
 
   // A tie is taken too. It tends to trade small jobs for a large one, which frees them for
   // elsewhere.
-  var left = steps_per_round
+  var round_steps = steps_per_round
   outcome = packing.pack(
-    machines.map(at => @rooms[at]),
-    offered.map(at => @unused[at]),
+    machines.map(at => @left.rooms[at]),
+    offered.map(at => @left.supplies[at]),
     before - 1,
-    edit left,
-    needs_first: @unused[0] == @needed,
+    edit round_steps,
+    needs_first: @left.supplies[0] == @needed,
   )
-  steps -= steps_per_round - left
+  steps -= steps_per_round - round_steps
 
   found = outcome.fillers else {
     for filler in released { @add(filler) }

@@ -3,7 +3,7 @@
 // Here each machine picks a mix of the jobs, and a job that's short of machines bids more for them.
 import ./plan { Room }
 import ./positions { positions }
-import ./stock { Filler, Shape, Supply }
+import ./stock { Filler, Shape, Stock }
 
 // These tune the search. They were chosen on generated queues of 12 to 2,000 machines.
 const max_jobs = 10  // One more would double the sets to try, and the mixes for each machine.
@@ -17,15 +17,14 @@ const steps_to_weigh = 3
 // fillers. The supplies after the first come largest first. If it `needs_first`, the set has a job
 // of the first supply, as the fillers must.
 pub fn improve(
-  rooms: [Room],
-  supplies: [Supply],
+  stock: Stock,
   fillers: [Filler],
   most_cores: Int,
   edit steps: Int,
   needs_first: Bool,
 ) -> List<Filler> {
   var jobs = List<Job>()
-  for supply, each in supplies.first_items(max_jobs + 1) {
+  for supply, each in stock.supplies.first_items(max_jobs + 1) {
     copies = min(each.count, most_cores / each.shape.cores())
     jobs.grow_by(min(copies, max_jobs), Job { supply, shape: each.shape })
   }
@@ -35,8 +34,8 @@ pub fn improve(
   jobs.truncate(max_jobs)
   if jobs.all(job => job.shape.machine_count < min_width) { return fillers }
 
-  best_cores = fillers.sum(filler => supplies[filler.supply].shape.cores())
-  var search = Search { rooms, most_cores, best: fillers, best_cores, steps }
+  best_cores = stock.cores_of(fillers)
+  var search = Search { rooms: stock.rooms, most_cores, best: fillers, best_cores, steps }
   search.extend(jobs[..needed], jobs[needed..])
   steps = search.steps
   search.best

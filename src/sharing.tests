@@ -1,6 +1,7 @@
 // comparison.tests checks that these sets fit, and that they're found on larger clusters.
 import ./queue { Amount }
 import ./samples { supply }
+import ./stock { Supply }
 
 // Every job here takes all the machines.
 const width = 5
@@ -16,7 +17,7 @@ fn chosen(
   rooms = List.filled(width, Room { now: free, later: free })
   first = Filler { supply: 0, machines: positions(width) }
   var steps = max_steps
-  improve(rooms, supplies, [first], width * cores, edit steps, needs_first)
+  improve(Stock(rooms, supplies), [first], width * cores, edit steps, needs_first)
     .map(filler => filler.supply)
 }
 

@@ -23,3 +23,35 @@ pub data Supply { shape: Shape, count: Size }
 
 // `supply` and `machines` are positions in the lists of supplies and of rooms.
 pub data Filler { supply: Size, machines: List<Size> }
+
+// The rooms and the jobs that a set of fillers can still use.
+pub type Stock { pub readonly rooms: List<Room>, pub readonly supplies: List<Supply> }
+
+pub fn Stock.new(take rooms: List<Room>, take supplies: List<Supply>) -> Stock {
+  claim result.rooms == old rooms and result.supplies == old supplies
+
+  Stock { rooms, supplies }
+}
+
+pub fn Stock.shape_of(self, filler: Filler) -> Shape { @supplies[filler.supply].shape }
+
+pub fn Stock.cores_of(self, fillers: [Filler]) -> Int {
+  fillers.sum(filler => @shape_of(filler).cores())
+}
+
+pub fn Stock.can_place(self, filler: Filler) -> Bool {
+  Supply { shape, count } = @supplies[filler.supply]
+  count > 0 and filler.machines.all(at => shape.fits(@rooms[at]))
+}
+
+pub fn Stock.place(edit self, filler: Filler) {
+  shape = @shape_of(filler)
+  for at in filler.machines { @rooms[at] = shape.placed_in(@rooms[at]) }
+  @supplies[filler.supply].count -= 1
+}
+
+pub fn Stock.take_back(edit self, filler: Filler) {
+  shape = @shape_of(filler)
+  for at in filler.machines { @rooms[at] = shape.removed_from(@rooms[at]) }
+  @supplies[filler.supply].count += 1
+}

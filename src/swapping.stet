@@ -4,7 +4,7 @@
 import random
 import ./plan { Room }
 import ./positions { positions }
-import ./stock { Filler, Shape, Supply }
+import ./stock { Filler, Shape, Stock }
 
 // These tune the search. They were chosen on generated queues of 8 to 5,000 machines.
 const max_newcomers = 3
@@ -22,25 +22,23 @@ const steps_to_order = 16
 // they reach `most_cores`. If it `needs_first`, they have a job of the first supply, as the ones
 // given must.
 pub fn improve(
-  rooms: [Room],
-  supplies: [Supply],
+  stock: Stock,
   fillers: [Filler],
   most_cores: Int,
   edit steps: Int,
   needs_first: Bool,
 ) -> List<Filler> {
-  if supplies.is_empty() { return fillers }
+  if stock.supplies.is_empty() { return fillers }
 
-  empty = Draft { rooms, unused: supplies }
-  var best = copy empty
+  var best = Draft { left: stock }
   for filler in fillers { best.add(filler) }
 
   // The seed is fixed, so that the same queue always gets the same report.
   var rng = random.new(1), fruitless = 0
   while steps > 0 and best.cores < most_cores and fruitless < max_fruitless_rounds {
-    var draft = copy empty
+    var draft = Draft { left: stock }
     draft.vary(best.fillers, edit rng, edit steps)
-    is_allowed = not needs_first or draft.unused[0] != supplies[0]
+    is_allowed = not needs_first or draft.left.supplies[0] != stock.supplies[0]
     fruitless = if is_allowed and draft.cores > best.cores { 0 } else { fruitless + 1 }
 
     // A tie is taken too, since it may be one swap away from a gain.
@@ -52,23 +50,24 @@ pub fn improve(
 
 // Returns the fillers if they have a job of the first supply. Otherwise it puts one on the machines
 // where that loses the fewest cores, and keeps the fillers that still fit. It has to fit alone.
-pub fn force_first(rooms: [Room], supplies: [Supply], fillers: [Filler]) -> List<Filler> {
+pub fn force_first(stock: Stock, fillers: [Filler]) -> List<Filler> {
   if fillers.any(filler => filler.supply == 0) { return fillers }
 
+  rooms = stock.rooms
   var held = List.filled(rooms.size, List<Shape>())
   for filler in fillers {
-    for at in filler.machines { held[at].push(supplies[filler.supply].shape) }
+    for at in filler.machines { held[at].push(stock.shape_of(filler)) }
   }
 
-  shape = supplies[0].shape
+  shape = stock.supplies[0].shape
   machines = positions(rooms.size)
     .filter(at => shape.fits(rooms[at]))
     .sorted_by(at => cores_lost(shape.placed_in(rooms[at]), held[at]))
 
-  var draft = Draft { rooms, unused: supplies }
+  var draft = Draft { left: stock }
   draft.add(Filler { supply: 0, machines: machines[..shape.machine_count] })
   for filler in fillers {
-    if draft.can_add(filler) { draft.add(filler) }
+    if draft.left.can_place(filler) { draft.add(filler) }
   }
 
   draft.fillers
@@ -84,37 +83,30 @@ fn cores_lost(room: Room, jobs: [Shape]) -> Int {
   lost
 }
 
-type Draft { rooms: List<Room>, unused: List<Supply>, fillers: List<Filler> = [], cores: Int = 0 }
+// A set of fillers, the cores that they use, and what they leave.
+type Draft { fillers: List<Filler> = [], cores: Int = 0, left: Stock }
 
 fn Draft.add(edit self, take filler: Filler) {
-  shape = @unused[filler.supply].shape
-  for at in filler.machines { @rooms[at] = shape.placed_in(@rooms[at]) }
-
-  @unused[filler.supply].count -= 1
-  @cores += shape.cores()
+  @left.place(filler)
+  @cores += @left.shape_of(filler).cores()
   @fillers.push(filler)
-}
-
-fn Draft.can_add(self, filler: Filler) -> Bool {
-  Supply { shape, count } = @unused[filler.supply]
-  count > 0 and filler.machines.all(at => shape.fits(@rooms[at]))
 }
 
 // Gives a few jobs the first pick of the machines, keeps some of the fillers that still fit beside
 // them, and fills the rest again.
 fn Draft.vary(edit self, fillers: [Filler], edit rng: random.Rng, edit steps: Int) {
   // The larger a job is, the less chance it had in repacking.
-  sizes = @unused.map(supply => F64(supply.shape.cores()))
+  sizes = @left.supplies.map(supply => F64(supply.shape.cores()))
   for _ in 0..rng.between(1, max_newcomers) {
     steps -= sizes.size
     newcomer = rng.weighted(sizes) else panic("every job uses a core")
-    @start(newcomer, min(@unused[newcomer].count, 1), edit rng, edit steps)
+    @start(newcomer, min(@left.supplies[newcomer].count, 1), edit rng, edit steps)
   }
 
   drop_rate = rng.float().powi(3)  // Most rounds drop only a few.
   for filler in fillers {
     steps -= steps_to_keep * filler.machines.size
-    if not rng.chance(drop_rate) and @can_add(filler) { @add(filler) }
+    if not rng.chance(drop_rate) and @left.can_place(filler) { @add(filler) }
   }
 
   // Large jobs tend to go first, since small ones can fill what those leave. But if they always
@@ -127,9 +119,9 @@ fn Draft.vary(edit self, fillers: [Filler], edit rng: random.Rng, edit steps: In
   var misses = 0
   for supply in order {
     if steps <= 0 or misses == max_misses { return }
-    count = @unused[supply].count
+    count = @left.supplies[supply].count
     @start(supply, count, edit rng, edit steps)
-    if 0 < count == @unused[supply].count { misses += 1 }
+    if 0 < count == @left.supplies[supply].count { misses += 1 }
   }
 }
 
@@ -148,17 +140,17 @@ fn Preference.rank(self, room: Room) -> (Int, Int) {
 // Starts up to `count` jobs of one supply.
 fn Draft.start(edit self, supply: Size, count: Size, edit rng: random.Rng, edit steps: Int) {
   if count == 0 { return }
-  shape = @unused[supply].shape
+  shape = @left.supplies[supply].shape
   preference = Preference.all[rng.below(Preference.all.size)]
 
   // A narrow job picks from a few machines, so that it costs little on a large cluster.
   var ranked = List<((Int, Int), Size)>()
-  first = rng.below(@rooms.size)
-  for offset in 0..@rooms.size {
+  first = rng.below(@left.rooms.size)
+  for offset in 0..@left.rooms.size {
     steps -= 1
-    at = Size((first + offset) % @rooms.size)
-    if not shape.fits(@rooms[at]) { continue }
-    ranked.push((preference.rank(@rooms[at]), at))
+    at = Size((first + offset) % @left.rooms.size)
+    if not shape.fits(@left.rooms[at]) { continue }
+    ranked.push((preference.rank(@left.rooms[at]), at))
     if ranked.size == choices_per_machine * shape.machine_count * count { break }
   }
 
@@ -175,8 +167,8 @@ fn Draft.start(edit self, supply: Size, count: Size, edit rng: random.Rng, edit 
 
     @add(Filler { supply, machines })
     for at in machines {
-      if shape.fits(@rooms[at]) {
-        open.push((preference.rank(@rooms[at]), at), (a, b) => a < b)
+      if shape.fits(@left.rooms[at]) {
+        open.push((preference.rank(@left.rooms[at]), at), (a, b) => a < b)
       }
     }
   }
