@@ -28,13 +28,12 @@ pub fn propose(gap: Plan, first_fit: [Start], max_steps: Int) -> Proposal {
   candidates = candidates_for(gap)
   supplies = candidates.map(group => Supply { shape: group.shape, count: group.jobs.size })
   stock = Stock(gap.rooms, supplies)
-  (best, most_cores) =
-    search(stock, as_fillers(first_fit, candidates), max_steps, needs_first: false)
+  (best, most_cores) = search(stock, as_fillers(first_fit, candidates), max_steps)
 
   prove every plan: Plan {
     if plan.builds_on(gap) { idle_in(gap.rooms) - most_cores <= idle_in(plan.rooms) }
   } by {
-    stays_above(gap, plan, candidates, stock.supplies, most_cores, false)
+    stays_above(gap, plan, candidates, stock.supplies, most_cores, none)
   }
 
   Proposal { fillers: as_starts(best, candidates), fewest_idle: gap.idle_cores() - most_cores }
@@ -49,12 +48,12 @@ pub fn propose_with(job: Size, gap: Plan, earlier: [[Start]], max_steps: Int) ->
 
   candidates = candidates_favoring(job, gap)
   supplies = candidates.map(group => Supply { shape: group.shape, count: group.jobs.size })
-  stock = Stock(gap.rooms, supplies)
+  stock = Stock(gap.rooms, supplies, favored: 0)
 
   guesses = earlier
-    .map(starts => swapping.force_first(stock, as_fillers(starts, candidates)))
+    .map(starts => swapping.force_needed(stock, as_fillers(starts, candidates)))
     .sorted_by(fillers => -stock.cores_of(fillers))
-  (best, most_cores) = search(stock, guesses[0], max_steps, needs_first: true)
+  (best, most_cores) = search(stock, guesses[0], max_steps)
 
   prove every plan: Plan {
     if plan.builds_on(gap) and plan.starts.any(start => start.job == job) {
@@ -62,38 +61,38 @@ pub fn propose_with(job: Size, gap: Plan, earlier: [[Start]], max_steps: Int) ->
     }
   } by {
     draws_on_first(gap, plan, candidates, job)
-    stays_above(gap, plan, candidates, stock.supplies, most_cores, true)
+    stays_above(gap, plan, candidates, stock.supplies, most_cores, 0)
   }
 
   Proposal { fillers: as_starts(best, candidates), fewest_idle: gap.idle_cores() - most_cores }
 }
 
 // Returns the best set that it finds, beginning with `guess`, and the most cores that any could
-// use. If it `needs_first`, only the sets that have a job of the first supply count.
-fn search(stock: Stock, guess: [Filler], max_steps: Int, needs_first: Bool) -> (List<Filler>, Int) {
-  claim is_ceiling_for(stock.rooms, stock.supplies, result.1, needs_first)
+// use. Only the sets that have the job that the stock needs count, and `guess` has to be one.
+fn search(stock: Stock, guess: [Filler], max_steps: Int) -> (List<Filler>, Int) {
+  claim is_ceiling_for(stock.rooms, stock.supplies, result.1, stock.needed())
     and result.1 <= idle_in(stock.rooms)
 
   var steps = max_steps / 2
-  var best = repacking.improve(stock, guess, edit steps, needs_first)
+  var best = repacking.improve(stock, guess, edit steps)
   var most_cores = ceiling.most_cores(stock.rooms, stock.supplies, max_steps / 4)
 
   // Most queues have no use for sharing, and leave its steps to the next search.
   var shared_steps = max_steps / 16
-  best = sharing.improve(stock, best, most_cores, edit shared_steps, needs_first)
+  best = sharing.improve(stock, best, most_cores, edit shared_steps)
   cores = stock.cores_of(best)
 
   // A search of the whole cluster settles it, if that can finish.
   if cores < most_cores {
     steps += shared_steps + max_steps / 16
-    outcome = packing.pack(stock.rooms, stock.supplies, cores, edit steps, needs_first)
+    outcome = packing.pack(stock.rooms, stock.supplies, cores, edit steps, stock.needed())
     if outcome.fillers is some(better) { best = better }
     if outcome.is_finished { most_cores = outcome.cores }
   }
 
   // If it couldn't finish, it may have spent all its steps on where to put one wide job.
   steps = max_steps / 8
-  (swapping.improve(stock, best, most_cores, edit steps, needs_first), most_cores)
+  (swapping.improve(stock, best, most_cores, edit steps), most_cores)
 }
 
 // The waiting jobs of one shape, oldest first, unless one is favored.

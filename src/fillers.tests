@@ -11,9 +11,10 @@ test "a job that's needed is never dropped, however soon the search stops" {
     Room { now: free, later: free }
   })
 
-  stock = Stock(rooms, [supply(5, 1, count: 2, machine_count: width), supply(4, 1, count: 99)])
+  supplies = [supply(5, 1, count: 2, machine_count: width), supply(4, 1, count: 99)]
+  stock = Stock(rooms, supplies, favored: 0)
   guess = Filler { supply: 0, machines: positions(width) }
-  (best, _) = search(stock, [guess], max_steps, needs_first: true)
+  (best, _) = search(stock, [guess], max_steps)
   expect best.any(filler => filler.supply == 0)
   if max_steps == 1_000_000 { expect stock.cores_of(best) == 8 * machine_count - 3 * width }
 }

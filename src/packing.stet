@@ -21,24 +21,24 @@ pub data Outcome {
 }
 
 // Looks for a set that uses more than `to_beat` cores, and uses up a step for each room that it
-// looks at. It tries the supplies in the order given. If it `needs_first`, it only tries the sets
-// that have a job of the first supply.
+// looks at. It tries the supplies in the order given. If one is `needed`, it begins with that, and
+// only tries the sets that have a job of it.
 pub fn pack(
   rooms: [Room],
   supplies: [Supply],
   to_beat: Int,
   edit steps: Int,
-  needs_first: Bool = false,
+  needed: Size? = none,
 ) -> Outcome {
   // A search that finishes has missed no better set.
   claim if result.is_finished and to_beat >= 0 {
-    is_ceiling_for(rooms, supplies, result.cores, needs_first)
+    is_ceiling_for(rooms, supplies, result.cores, needed)
   }
 
   claim to_beat <= result.cores <= max(to_beat, idle_in(rooms))
 
-  var search = Search(rooms, supplies, to_beat, steps)
-  is_finished = search.run(needs_first)
+  var search = Search(rooms, supplies, needed, to_beat, steps)
+  is_finished = search.run(needed)
   steps = search.steps
   fillers = search.best.map(pieces => search.fillers_of(pieces))
   Outcome { fillers, cores: search.best_cores, is_finished }
@@ -70,16 +70,18 @@ type Search {
   root: ProofOnly<Node>,  // The rooms and kinds before any piece was placed.
 }
 
-fn Search.new(given: [Room], supplies: [Supply], to_beat: Int, steps: Int) -> Search {
+fn Search.new(
+  given: [Room],
+  supplies: [Supply],
+  needed: Size?,
+  to_beat: Int,
+  steps: Int,
+) -> Search {
   claim result.is_on_path() and result.pieces.is_empty() and result.best_cores == to_beat
   claim result.root.cores == 0 and result.root.first == Piece { kind: 0, room: 0 }
-  claim result.root.idle == idle_in(given) and are_in_order(result.root.kinds)
+  claim result.root.idle == idle_in(given) and are_in_order(result.root.kinds, needed)
   claim every bar: Int {
-    every needs_first: Bool {
-      if is_searched(result.root, bar, needs_first) {
-        is_ceiling_for(given, supplies, bar, needs_first)
-      }
-    }
+    if is_searched(result.root, bar, needed) { is_ceiling_for(given, supplies, bar, needed) }
   }
 
   // With the tightest room first, large rooms are saved for large jobs, and equal ones are
@@ -94,27 +96,23 @@ fn Search.new(given: [Room], supplies: [Supply], to_beat: Int, steps: Int) -> Se
   idle = rooms.sum(room => room.now.cores)
   var kinds = List<Kind>()
   for supply, each in supplies {
-    invariant are_kinds_of(kinds, supplies, supply, rooms) and are_in_order(kinds)
+    invariant are_kinds_of(kinds, supplies, supply, rooms) and are_in_order(kinds, needed)
 
     shape = each.shape
     if each.count == 0 or shape.machine_count > rooms.size { continue }
     if rooms.count(room => shape.fits(room)) < shape.machine_count { continue }
 
-    kinds.push(Kind {
-      supply,
-      shape,
-      available: min(each.count, idle / shape.cores()) * shape.machine_count,
-    })
+    available = min(each.count, idle / shape.cores()) * shape.machine_count
+    kind = Kind { supply, shape, available }
+    if supply == needed { kinds.insert(0, kind) } else { kinds.push(kind) }
   }
 
   prove every bar: Int {
-    every needs_first: Bool {
-      if is_searched(root_of(rooms, kinds), bar, needs_first) {
-        is_ceiling_for(given, supplies, bar, needs_first)
-      }
+    if is_searched(root_of(rooms, kinds), bar, needed) {
+      is_ceiling_for(given, supplies, bar, needed)
     }
   } by {
-    nothing_is_left_out(given, supplies, machines, rooms, kinds, bar, needs_first)
+    nothing_is_left_out(given, supplies, machines, rooms, kinds, bar, needed)
   }
 
   rests = summarize(kinds, idle)
@@ -166,11 +164,11 @@ fn Rest.usable_cores(self, amount: Amount) -> Int {
 }
 
 // Returns false if the steps ran out.
-fn Search.run(edit self, needs_first: Bool) -> Bool {
+fn Search.run(edit self, needed: Size?) -> Bool {
   proved require @is_on_path() and @pieces.is_empty()
   proved require @root.cores == 0 and @root.first == Piece { kind: 0, room: 0 }
-  proved require are_in_order(@root.kinds)
-  claim if result { is_searched(old @root, @bar(), needs_first) }
+  proved require are_in_order(@root.kinds, needed)
+  claim if result { is_searched(old @root, @bar(), needed) }
   claim old @best_cores <= @best_cores <= max(old @best_cores, old @root.idle)
 
   var from = Piece { kind: 0, room: 0 }, tried: Room? = none
@@ -179,9 +177,9 @@ fn Search.run(edit self, needs_first: Bool) -> Bool {
     invariant @root == old @root and @is_on_path() and may_resume(@node(), from, tried, @bar())
 
     if @next_piece(from, tried) is some(piece) {
-      // The sets that have a job of the first supply come before all the others.
-      if needs_first and @pieces.is_empty() and @kinds[piece.kind].supply != 0 {
-        proof first_is_searched(@root, piece, @bar())
+      // The sets that have a job of the needed supply come before all the others.
+      if needed is some(supply) and @pieces.is_empty() and @kinds[piece.kind].supply != supply {
+        proof needed_is_searched(@root, piece, @bar(), supply)
         return true
       }
 

@@ -10,10 +10,10 @@ fn packed(
   supplies: [Supply],
   to_beat: Int = 0,
   max_steps: Int = 10_000_000,
-  needs_first: Bool = false,
+  needed: Size? = none,
 ) -> Outcome {
   var steps = max_steps
-  pack(rooms, supplies, to_beat, edit steps, needs_first)
+  pack(rooms, supplies, to_beat, edit steps, needed)
 }
 
 test "two smaller jobs beat the first that fits" {
@@ -26,7 +26,7 @@ test "a job that's needed stays in the set, even if that costs a core" {
   supplies = [supply(5, 1), supply(6, 1), supply(4, 1, count: 2), supply(2, 1)]
   rooms = [room(6, 8), room(8, 8)]
   expect packed(rooms, supplies).cores == 14
-  expect packed(rooms, supplies, needs_first: true).cores == 13
+  expect packed(rooms, supplies, needed: 0).cores == 13
 }
 
 test "a set that only ties isn't returned" {
@@ -76,7 +76,7 @@ fn most_cores(rooms: List<[Int; 4]>, jobs: [Shape], needs_first: Bool = false) -
 }
 
 test "it finds a set that fits, and is as good as the best of all" {
-  needs_first = each(false, true)
+  needed: Size? = each(none, some(0), some(2))
   var rng = random.new(1)
   for _ in 0..1_500 {
     // Rooms are often equal, since the search skips those.
@@ -95,14 +95,17 @@ test "it finds a set that fits, and is as good as the best of all" {
 
     var left: List<[Int; 4]> =
       rooms.map(each => [Int(each.now.cores), each.now.memory, each.later.cores, each.later.memory])
-    jobs = supplies.flat_map(each => List.filled(each.count, each.shape))
-    outcome = packed(rooms, supplies, needs_first: needs_first)
-    lacks_first = needs_first and supplies.first()?.count == 0
-    expect outcome.is_finished
-      and outcome.cores == if lacks_first { 0 } else { most_cores(left, jobs, needs_first) }
+
+    // The model takes the job that's needed first.
+    order = positions(supplies.size).sorted_by(at => at != needed)
+    jobs = order.flat_map(at => List.filled(supplies[at].count, supplies[at].shape))
+    lacks_needed = needed is some(at) and (supplies.get(at)?.count else 0) == 0
+    most = if lacks_needed { 0 } else { most_cores(left, jobs, needs_first: needed is not none) }
+    outcome = packed(rooms, supplies, needed: needed)
+    expect outcome.is_finished and outcome.cores == most
 
     fillers = outcome.fillers else []
-    if needs_first and outcome.cores > 0 { expect fillers.any(filler => filler.supply == 0) }
+    if needed is some(at) and most > 0 { expect fillers.any(filler => filler.supply == at) }
     expect fillers.sum(filler => supplies[filler.supply].shape.cores()) == outcome.cores
     for filler in fillers {
       expect Set.of(filler.machines).size == filler.machines.size

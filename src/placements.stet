@@ -10,26 +10,22 @@ pub spec data Rival { jobs: List<Placement> }
 
 // No set of these supplies that fits these rooms uses more cores than this.
 pub spec fn is_ceiling(rooms: [Room], supplies: [Supply], cores: Int) -> Bool {
-  is_ceiling_for(rooms, supplies, cores, false)
+  is_ceiling_for(rooms, supplies, cores, none)
 }
 
-// The same, but if it `needs_first`, only the sets that have a job of the first supply count.
-pub spec fn is_ceiling_for(
-  rooms: [Room],
-  supplies: [Supply],
-  cores: Int,
-  needs_first: Bool,
-) -> Bool {
+// The same, but if a supply is `needed`, only the sets that have a job of it count.
+pub spec fn is_ceiling_for(rooms: [Room], supplies: [Supply], cores: Int, needed: Size?) -> Bool {
   opaque
   every rival: Rival {
-    if is_packing(rooms, supplies, rival.jobs) and counts(rival.jobs, needs_first) {
+    if is_packing(rooms, supplies, rival.jobs) and counts(rival.jobs, needed) {
       cores_used(rival.jobs) <= cores
     }
   }
 }
 
-pub spec fn counts(jobs: [Placement], needs_first: Bool) -> Bool {
-  not needs_first or jobs.any(job => job.supply == 0)
+pub spec fn counts(jobs: [Placement], needed: Size?) -> Bool {
+  supply = needed else return true
+  jobs.any(job => job.supply == supply)
 }
 
 pub spec fn is_packing(rooms: [Room], supplies: [Supply], jobs: [Placement]) -> Bool {
@@ -103,11 +99,10 @@ pub proof fn stays_under(
   supplies: [Supply],
   cores: Int,
   rival: Rival,
-  needs_first: Bool,
+  needed: Size?,
 ) {
-  require is_ceiling_for(rooms, supplies, cores, needs_first),
-    is_packing(rooms, supplies, rival.jobs)
-  require counts(rival.jobs, needs_first)
+  require is_ceiling_for(rooms, supplies, cores, needed), is_packing(rooms, supplies, rival.jobs)
+  require counts(rival.jobs, needed)
   claim cores_used(rival.jobs) <= cores
 }
 

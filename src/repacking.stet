@@ -3,7 +3,7 @@
 import random
 import ./packing
 import ./positions { positions }
-import ./stock { Filler, Stock, Supply }
+import ./stock { Filler, Stock }
 
 // These tune the search. They were chosen on generated queues of 4 to 2,000 machines.
 const max_partners = 3
@@ -11,16 +11,10 @@ const supplies_per_round = 40
 const steps_per_round = 10_000
 const fruitless_rounds_per_machine = 100
 
-// Returns fillers that use at least as many cores as the ones given, which have to fit. If it
-// `needs_first`, they have a job of the first supply, as the ones given must.
-pub fn improve(
-  stock: Stock,
-  fillers: [Filler],
-  edit steps: Int,
-  needs_first: Bool,
-) -> List<Filler> {
-  needed: Supply? = if needs_first { stock.supplies[0] } else { none }
-  var layout = Layout { left: stock, fillers: List.filled(stock.rooms.size, []), needed }
+// Returns fillers that use at least as many cores as the ones given. Those have to fit the stock,
+// and have the job that it needs.
+pub fn improve(stock: Stock, fillers: [Filler], edit steps: Int) -> List<Filler> {
+  var layout = Layout { left: stock, fillers: List.filled(stock.rooms.size, []) }
   for filler in fillers { layout.add(filler) }
 
   // The seed is fixed, so that the same queue always gets the same report.
@@ -40,7 +34,6 @@ pub fn improve(
 type Layout {
   left: Stock,                  // What the fillers leave.
   fillers: List<List<Filler>>,  // Each is listed under the first of its machines.
-  needed: Supply?,              // The whole of the first supply, if that can't all go unused.
 }
 
 fn Layout.add(edit self, take filler: Filler) {
@@ -92,6 +85,7 @@ fn Layout.repack(edit self, group: Set<Size>, edit rng: random.Rng, edit steps: 
   for _ in 0..supplies_per_round { offered.push(rng.below(@left.supplies.size)) }
   offered.sort()
   offered.dedup()
+  needed = @left.needed().map(at => offered.find(at) else panic("a needed job was just released"))
 
   // A tie is taken too. It tends to trade small jobs for a large one, which frees them for
   // elsewhere.
@@ -101,7 +95,7 @@ fn Layout.repack(edit self, group: Set<Size>, edit rng: random.Rng, edit steps: 
     offered.map(at => @left.supplies[at]),
     before - 1,
     edit round_steps,
-    needs_first: @left.supplies[0] == @needed,
+    needed,
   )
   steps -= steps_per_round - round_steps
 

@@ -14,29 +14,26 @@ const max_rounds = 100
 const steps_to_weigh = 3
 
 // Returns a set of the largest few jobs if it finds one that beats the fillers, and otherwise the
-// fillers. The supplies after the first come largest first. If it `needs_first`, the set has a job
-// of the first supply, as the fillers must.
-pub fn improve(
-  stock: Stock,
-  fillers: [Filler],
-  most_cores: Int,
-  edit steps: Int,
-  needs_first: Bool,
-) -> List<Filler> {
-  var jobs = List<Job>()
-  for supply, each in stock.supplies.first_items(max_jobs + 1) {
-    copies = min(each.count, most_cores / each.shape.cores())
-    jobs.grow_by(min(copies, max_jobs), Job { supply, shape: each.shape })
+// fillers. Those have to have the job that the stock needs. Its other supplies come largest first.
+pub fn improve(stock: Stock, fillers: [Filler], most_cores: Int, edit steps: Int) -> List<Filler> {
+  var needed = List<Job>(), others = List<Job>()
+  if stock.needed() is some(supply) {
+    needed.push(Job { supply, shape: stock.supplies[supply].shape })
   }
 
-  needed = if needs_first { 1 } else { 0 }
-  jobs[needed..].sort_by(job => -job.shape.cores())
-  jobs.truncate(max_jobs)
-  if jobs.all(job => job.shape.machine_count < min_width) { return fillers }
+  for supply, each in stock.supplies.first_items(max_jobs + 1) {
+    job = Job { supply, shape: each.shape }
+    copies = min(min(each.count, most_cores / each.shape.cores()), max_jobs)
+    others.grow_by(copies - Int(needed.has(job)), job)
+  }
+
+  others.sort_by(job => -job.shape.cores())
+  others.truncate(max_jobs - needed.size)
+  if (needed + others).all(job => job.shape.machine_count < min_width) { return fillers }
 
   best_cores = stock.cores_of(fillers)
   var search = Search { rooms: stock.rooms, most_cores, best: fillers, best_cores, steps }
-  search.extend(jobs[..needed], jobs[needed..])
+  search.extend(needed, others)
   steps = search.steps
   search.best
 }

@@ -10,14 +10,14 @@ const width = 5
 fn chosen(
   cores: Int,
   supplies: [Supply],
-  needs_first: Bool,
+  favored: Size? = none,
   max_steps: Int = 100_000,
 ) -> List<Size> {
   free = Amount { cores, memory: cores }
   rooms = List.filled(width, Room { now: free, later: free })
   first = Filler { supply: 0, machines: positions(width) }
   var steps = max_steps
-  improve(Stock(rooms, supplies), [first], width * cores, edit steps, needs_first)
+  improve(Stock(rooms, supplies, favored), [first], width * cores, edit steps)
     .map(filler => filler.supply)
 }
 
@@ -27,20 +27,19 @@ test "a job that's needed stays in the set, even if that costs cores" {
     supply(4, 4, count: 3, machine_count: width),
     supply(2, 2, machine_count: width),
   ]
-  expect chosen(8, supplies, needs_first: false) == [1, 1]
-  expect chosen(8, supplies, needs_first: true) == [0, 2]
+  expect chosen(8, supplies) == [1, 1]
+  expect chosen(8, supplies, favored: 0) == [0, 2]
 }
 
 test "many small jobs like the needed one don't crowd out a large one" {
   supplies = [supply(1, 1, count: 99, machine_count: width), supply(99, 99, machine_count: width)]
-  expect chosen(100, supplies, needs_first: true) == [0, 1]
+  expect chosen(100, supplies, favored: 0) == [0, 1]
 }
 
 test "the fillers stay if another set only ties, or there are no steps" {
   pair = supply(4, 4, count: 2, machine_count: width)
-  expect chosen(8, [supply(8, 8, machine_count: width), pair], needs_first: false) == [0]
-  expect chosen(8, [supply(5, 5, machine_count: width), pair], needs_first: false, max_steps: 0)
-    == [0]
+  expect chosen(8, [supply(8, 8, machine_count: width), pair]) == [0]
+  expect chosen(8, [supply(5, 5, machine_count: width), pair], max_steps: 0) == [0]
 }
 
 test "the largest numbers don't overflow" {
@@ -49,5 +48,5 @@ test "the largest numbers don't overflow" {
     supply(most - 2, most - 2, count: 1 << 40, machine_count: width),
     supply(most / 2, most / 2, count: 1 << 40, machine_count: width),
   ]
-  expect chosen(most, supplies, needs_first: false) == [1, 1]
+  expect chosen(most, supplies) == [1, 1]
 }

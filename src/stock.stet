@@ -25,12 +25,21 @@ pub data Supply { shape: Shape, count: Size }
 pub data Filler { supply: Size, machines: List<Size> }
 
 // The rooms and the jobs that a set of fillers can still use.
-pub type Stock { pub readonly rooms: List<Room>, pub readonly supplies: List<Supply> }
+pub type Stock {
+  pub readonly rooms: List<Room>,
+  pub readonly supplies: List<Supply>,
+  favored: Size?,           // A set only counts if it has a job of this supply.
+  favored_placed: Int = 0,  // How many of those have been placed.
+}
 
-pub fn Stock.new(take rooms: List<Room>, take supplies: List<Supply>) -> Stock {
-  claim result.rooms == old rooms and result.supplies == old supplies
+pub fn Stock.new(rooms: [Room], supplies: [Supply], favored: Size? = none) -> Stock {
+  Stock { rooms, supplies, favored }
+}
 
-  Stock { rooms, supplies }
+// The supply that the set still needs a job of, if there is one. Every stage of the search asks
+// this, and only returns a set that leaves nothing needed.
+pub fn Stock.needed(self) -> Size? {
+  if @favored_placed == 0 { @favored } else { none }
 }
 
 pub fn Stock.shape_of(self, filler: Filler) -> Shape { @supplies[filler.supply].shape }
@@ -48,10 +57,12 @@ pub fn Stock.place(edit self, filler: Filler) {
   shape = @shape_of(filler)
   for at in filler.machines { @rooms[at] = shape.placed_in(@rooms[at]) }
   @supplies[filler.supply].count -= 1
+  if filler.supply == @favored { @favored_placed += 1 }
 }
 
 pub fn Stock.take_back(edit self, filler: Filler) {
   shape = @shape_of(filler)
   for at in filler.machines { @rooms[at] = shape.removed_from(@rooms[at]) }
   @supplies[filler.supply].count += 1
+  if filler.supply == @favored { @favored_placed -= 1 }
 }

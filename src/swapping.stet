@@ -18,16 +18,9 @@ const steps_to_rank = 4
 const steps_to_place = 16
 const steps_to_order = 16
 
-// Returns fillers that use at least as many cores as the ones given, which have to fit. It stops if
-// they reach `most_cores`. If it `needs_first`, they have a job of the first supply, as the ones
-// given must.
-pub fn improve(
-  stock: Stock,
-  fillers: [Filler],
-  most_cores: Int,
-  edit steps: Int,
-  needs_first: Bool,
-) -> List<Filler> {
+// Returns fillers that use at least as many cores as the ones given. Those have to fit the stock,
+// and have the job that it needs. It stops if they reach `most_cores`.
+pub fn improve(stock: Stock, fillers: [Filler], most_cores: Int, edit steps: Int) -> List<Filler> {
   if stock.supplies.is_empty() { return fillers }
 
   var best = Draft { left: stock }
@@ -38,7 +31,7 @@ pub fn improve(
   while steps > 0 and best.cores < most_cores and fruitless < max_fruitless_rounds {
     var draft = Draft { left: stock }
     draft.vary(best.fillers, edit rng, edit steps)
-    is_allowed = not needs_first or draft.left.supplies[0] != stock.supplies[0]
+    is_allowed = draft.left.needed() is none
     fruitless = if is_allowed and draft.cores > best.cores { 0 } else { fruitless + 1 }
 
     // A tie is taken too, since it may be one swap away from a gain.
@@ -48,10 +41,12 @@ pub fn improve(
   best.fillers
 }
 
-// Returns the fillers if they have a job of the first supply. Otherwise it puts one on the machines
-// where that loses the fewest cores, and keeps the fillers that still fit. It has to fit alone.
-pub fn force_first(stock: Stock, fillers: [Filler]) -> List<Filler> {
-  if fillers.any(filler => filler.supply == 0) { return fillers }
+// Returns the fillers, unless they lack a job that the stock needs. Then it puts that on the
+// machines where it loses the fewest cores, and keeps the fillers that still fit. It has to fit
+// alone.
+pub fn force_needed(stock: Stock, fillers: [Filler]) -> List<Filler> {
+  supply = stock.needed() else return fillers
+  if fillers.any(filler => filler.supply == supply) { return fillers }
 
   rooms = stock.rooms
   var held = List.filled(rooms.size, List<Shape>())
@@ -59,13 +54,13 @@ pub fn force_first(stock: Stock, fillers: [Filler]) -> List<Filler> {
     for at in filler.machines { held[at].push(stock.shape_of(filler)) }
   }
 
-  shape = stock.supplies[0].shape
+  shape = stock.supplies[supply].shape
   machines = positions(rooms.size)
     .filter(at => shape.fits(rooms[at]))
     .sorted_by(at => cores_lost(shape.placed_in(rooms[at]), held[at]))
 
   var draft = Draft { left: stock }
-  draft.add(Filler { supply: 0, machines: machines[..shape.machine_count] })
+  draft.add(Filler { supply, machines: machines[..shape.machine_count] })
   for filler in fillers {
     if draft.left.can_place(filler) { draft.add(filler) }
   }

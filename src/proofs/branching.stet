@@ -103,28 +103,29 @@ spec fn is_settled(node: Node, bar: Int) -> Bool {
   }
 }
 
-// The same, but if it `needs_first`, only for the endings that have a job of the first supply.
-spec fn is_searched(node: Node, bar: Int, needs_first: Bool) -> Bool {
-  if not needs_first { return is_settled(node, bar) }
+// The same, but if a supply is `needed`, only for the endings that have a job of it.
+spec fn is_searched(node: Node, bar: Int, needed: Size?) -> Bool {
+  supply = needed else return is_settled(node, bar)
   is_settled(node, bar) or every ending: Ending {
-    if is_ending(node, ending) and has_first(node, ending) { is_under(node, ending, bar) }
+    if is_ending(node, ending) and draws_on(node, ending, supply) { is_under(node, ending, bar) }
   }
 }
 
-spec fn has_first(node: Node, ending: Ending) -> Bool {
-  ending.jobs.any(job => job.machines.size > 0 and node.kinds.get(job.supply)?.supply == 0)
+spec fn draws_on(node: Node, ending: Ending, supply: Size) -> Bool {
+  ending.jobs.any(job => job.machines.size > 0 and node.kinds.get(job.supply)?.supply == supply)
 }
 
-// No kind but the first comes from the first supply.
-spec fn are_in_order(kinds: [Kind]) -> Bool {
-  every at in 1..kinds.size { kinds[at].supply != 0 }
+// No kind but the first comes from the needed supply.
+spec fn are_in_order(kinds: [Kind], needed: Size?) -> Bool {
+  every at in 1..kinds.size { kinds[at].supply != needed }
 }
 
-// Once the search has gone on to another supply, it has tried every ending that has the first.
-proof fn first_is_searched(node: Node, piece: Piece, bar: Int) {
-  require is_tried(node, piece.kind, piece.room, bar), node.owed == 0, are_in_order(node.kinds)
-  require piece.kind < node.kinds.size, node.kinds[piece.kind].supply != 0
-  claim is_searched(node, bar, true)
+// Once the search has gone on to another supply, it has tried every ending that has the needed one.
+proof fn needed_is_searched(node: Node, piece: Piece, bar: Int, needed: Size) {
+  require is_tried(node, piece.kind, piece.room, bar), node.owed == 0
+  require are_in_order(node.kinds, needed)
+  require piece.kind < node.kinds.size, node.kinds[piece.kind].supply != needed
+  claim is_searched(node, bar, needed)
 }
 
 spec fn is_under(node: Node, ending: Ending, bar: Int) -> Bool {

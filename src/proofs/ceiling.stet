@@ -75,7 +75,7 @@ proof fn share_of_machine(
     here.count(job => job.supply == supply) <= jobs.count(job => job.supply == supply)
   }
 
-  stays_under([rooms[at]], pieces, most, Rival { jobs: here }, false)
+  stays_under([rooms[at]], pieces, most, Rival { jobs: here }, none)
 }
 
 proof fn one_more_machine(

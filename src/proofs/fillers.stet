@@ -104,7 +104,7 @@ proof fn takes_no_more(starts: [Start], jobs: [Size]) {
 proof fn draws_on_first(gap: Plan, plan: Plan, candidates: [Candidates], job: Size) {
   require plan.builds_on(gap), gap.is_undecided(job), plan.starts.any(start => start.job == job)
   require candidates.size > 0, offers(candidates[0], gap, job)
-  claim counts(placements_of(plan, gap, candidates), true)
+  claim counts(placements_of(plan, gap, candidates), 0)
 }
 
 proof fn stays_above(
@@ -113,12 +113,12 @@ proof fn stays_above(
   candidates: [Candidates],
   supplies: [Supply],
   most_cores: Int,
-  needs_first: Bool,
+  needed: Size?,
 ) {
   require plan.builds_on(gap),
     offers_all(candidates, gap),
-    is_ceiling_for(gap.rooms, supplies, most_cores, needs_first)
-  require counts(placements_of(plan, gap, candidates), needs_first)
+    is_ceiling_for(gap.rooms, supplies, most_cores, needed)
+  require counts(placements_of(plan, gap, candidates), needed)
   require supplies == candidates.map(group => Supply { shape: group.shape, count: group.jobs.size })
   claim idle_in(gap.rooms) - most_cores <= idle_in(plan.rooms)
 
@@ -134,5 +134,5 @@ proof fn stays_above(
     prove jobs.count(job => job.supply == at) <= added.count(start => group.jobs.has(start.job))
   }
 
-  stays_under(gap.rooms, supplies, most_cores, Rival { jobs }, needs_first)
+  stays_under(gap.rooms, supplies, most_cores, Rival { jobs }, needed)
 }

@@ -61,10 +61,10 @@ proof fn ends_the_root(
   kinds: [Kind],
   jobs: [Placement],
   bar: Int,
-  needs_first: Bool,
+  needed: Size?,
 ) {
   require is_packing(rooms, supplies, jobs), are_kinds_of(kinds, supplies, supplies.size, rooms)
-  require is_searched(root_of(rooms, kinds), bar, needs_first), counts(jobs, needs_first)
+  require is_searched(root_of(rooms, kinds), bar, needed), counts(jobs, needed)
   claim cores_used(jobs) <= bar
 
   root = root_of(rooms, kinds)
@@ -80,7 +80,7 @@ proof fn ends_the_root(
 
   prove fit_in(rooms, ending.jobs)
   prove cores_used(ending.jobs) == cores_used(jobs)
-  prove not needs_first or has_first(root, ending)
+  prove if needed is some(supply) { draws_on(root, ending, supply) }
 }
 
 proof fn nothing_is_left_out(
@@ -90,19 +90,19 @@ proof fn nothing_is_left_out(
   rooms: [Room],
   kinds: [Kind],
   bar: Int,
-  needs_first: Bool,
+  needed: Size?,
 ) {
   require are_rooms_of(rooms, machines, given), are_kinds_of(kinds, supplies, supplies.size, rooms)
-  require is_searched(root_of(rooms, kinds), bar, needs_first)
-  claim is_ceiling_for(given, supplies, bar, needs_first)
+  require is_searched(root_of(rooms, kinds), bar, needed)
+  claim is_ceiling_for(given, supplies, bar, needed)
 
   to = range_list(0, given.size).map(at => machines.find(at) else -1)
   prove every rival: Rival {
-    if is_packing(given, supplies, rival.jobs) and counts(rival.jobs, needs_first) {
+    if is_packing(given, supplies, rival.jobs) and counts(rival.jobs, needed) {
       cores_used(rival.jobs) <= bar
     }
   } by {
     fits_when_moved(given, rooms, rival.jobs, to, machines.map(at => Int(at)))
-    ends_the_root(rooms, supplies, kinds, rival.jobs.map(job => moved(job, to)), bar, needs_first)
+    ends_the_root(rooms, supplies, kinds, rival.jobs.map(job => moved(job, to)), bar, needed)
   }
 }
