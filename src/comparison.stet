@@ -112,7 +112,7 @@ fn compare_with(old_choice: OldChoice, queue: Queue, max_steps: Int) -> Comparis
   if not reserves_earliest(gap) { fail OldSchedulerFault.late }
   first_fit = gap.extended(old_choice.fillers) else fail OldSchedulerFault.filler
 
-  proposal = fillers.propose(gap, old_choice.fillers, max_steps)
+  proposal = fillers.propose(gap, [old_choice.fillers[..]], none, max_steps)
   found = gap.extended(proposal.fillers) else panic("the search only proposes fillers that fit")
 
   // No job loses the place that first-fit gave it unless that puts more cores to work.
@@ -149,7 +149,7 @@ fn Comparison.favoring(self, job: Size, max_steps: Int) -> Comparison? {
 
   in_turn = @gap.starts.size
   earlier = [@chosen.starts[in_turn..], @first_fit.starts[in_turn..]]
-  proposal = fillers.propose_with(job, @gap, earlier, max_steps)
+  proposal = fillers.propose(@gap, earlier, job, max_steps)
   found = @gap.extended(proposal.fillers) else panic("the search only proposes fillers that fit")
   if found.is_undecided(job) { panic("the search keeps the favored job") }
 

@@ -18,37 +18,23 @@ part proofs/fillers
 
 pub data Proposal {
   fillers: List<Start>,
-  fewest_idle: Int,  // No set can leave fewer cores idle than this.
+  fewest_idle: Int,  // No set that has the favored job, if any, can leave fewer cores idle.
 }
 
-// `first_fit` is the old scheduler's fillers, which the search begins from.
-pub fn propose(gap: Plan, first_fit: [Start], max_steps: Int) -> Proposal {
-  claim result.fewest_idle >= 0 and gap.leaves_at_least(result.fewest_idle)
-
-  candidates = candidates_for(gap)
-  supplies = candidates.map(group => Supply { shape: group.shape, count: group.jobs.size })
-  stock = Stock(gap.rooms, supplies)
-  (best, most_cores) = search(stock, as_fillers(first_fit, candidates), max_steps)
-
-  prove every plan: Plan {
-    if plan.builds_on(gap) { idle_in(gap.rooms) - most_cores <= idle_in(plan.rooms) }
-  } by {
-    stays_above(gap, plan, candidates, stock.supplies, most_cores, none)
+// Proposes fillers that include the `favored` job, if there is one. The search begins from the
+// `earlier` set of fillers that does best with that job forced into it.
+pub fn propose(gap: Plan, earlier: [[Start]], favored: Size?, max_steps: Int) -> Proposal {
+  require not earlier.is_empty()
+  require if favored is some(job) { job < gap.queue.waiting.size and gap.can_start(job) }
+  claim result.fewest_idle >= 0
+  claim match favored {
+    none => gap.leaves_at_least(result.fewest_idle)
+    some(job) => gap.leaves_at_least_with(job, result.fewest_idle)
   }
 
-  Proposal { fillers: as_starts(best, candidates), fewest_idle: gap.idle_cores() - most_cores }
-}
-
-// Proposes fillers that include the job. The search begins from the `earlier` set of fillers that
-// does best with the job forced into it. Its `fewest_idle` is only about the sets that have the
-// job.
-pub fn propose_with(job: Size, gap: Plan, earlier: [[Start]], max_steps: Int) -> Proposal {
-  require job < gap.queue.waiting.size, gap.can_start(job), not earlier.is_empty()
-  claim gap.leaves_at_least_with(job, result.fewest_idle)
-
-  candidates = candidates_favoring(job, gap)
+  (candidates, favored_group) = candidates_favoring(favored, gap)
   supplies = candidates.map(group => Supply { shape: group.shape, count: group.jobs.size })
-  stock = Stock(gap.rooms, supplies, favored: 0)
+  stock = Stock(gap.rooms, supplies, favored_group)
 
   guesses = earlier
     .map(starts => swapping.force_needed(stock, as_fillers(starts, candidates)))
@@ -56,12 +42,12 @@ pub fn propose_with(job: Size, gap: Plan, earlier: [[Start]], max_steps: Int) ->
   (best, most_cores) = search(stock, guesses[0], max_steps)
 
   prove every plan: Plan {
-    if plan.builds_on(gap) and plan.starts.any(start => start.job == job) {
+    if plan.builds_on(gap) and has_favored(plan, favored) {
       idle_in(gap.rooms) - most_cores <= idle_in(plan.rooms)
     }
   } by {
-    draws_on_first(gap, plan, candidates, job)
-    stays_above(gap, plan, candidates, stock.supplies, most_cores, 0)
+    draws_on_favored(gap, plan, candidates, favored, favored_group)
+    stays_above(gap, plan, candidates, supplies, most_cores, favored_group)
   }
 
   Proposal { fillers: as_starts(best, candidates), fewest_idle: gap.idle_cores() - most_cores }
@@ -127,15 +113,17 @@ fn candidates_for(gap: Plan) -> List<Candidates> {
     .sorted_by(group => (-group.shape.cores(), group.shape.need.memory))
 }
 
-// The job is first in the first group, so any set that draws on that group starts it.
-fn candidates_favoring(job: Size, gap: Plan) -> List<Candidates> {
-  require job < gap.queue.waiting.size, gap.can_start(job)
-  claim offers_all(result, gap) and result.size > 0 and offers(result[0], gap, job)
+// Also returns which group has the favored job. The job is first in it, so any set that draws on
+// that group starts it. The group is first too, since a stage may only get to the first few.
+fn candidates_favoring(favored: Size?, gap: Plan) -> (List<Candidates>, Size?) {
+  require if favored is some(job) { job < gap.queue.waiting.size and gap.can_start(job) }
+  claim offers_all(result.0, gap) and is_group_of(favored, result.1, result.0, gap)
 
   var candidates = candidates_for(gap)
+  job = favored else return (candidates, none)
   candidates.sort_by(group => group.shape != shape_of(gap, job))
   candidates[0].jobs.sort_by(other => other != job)
-  candidates
+  (candidates, 0)
 }
 
 fn as_fillers(starts: [Start], candidates: [Candidates]) -> List<Filler> {

@@ -101,10 +101,27 @@ proof fn takes_no_more(starts: [Start], jobs: [Size]) {
   }
 }
 
-proof fn draws_on_first(gap: Plan, plan: Plan, candidates: [Candidates], job: Size) {
-  require plan.builds_on(gap), gap.is_undecided(job), plan.starts.any(start => start.job == job)
-  require candidates.size > 0, offers(candidates[0], gap, job)
-  claim counts(placements_of(plan, gap, candidates), 0)
+spec fn has_favored(plan: Plan, favored: Size?) -> Bool {
+  job = favored else return true
+  plan.starts.any(start => start.job == job)
+}
+
+// With a favored job, `group` is the first group, and offers it. Without one, there's no group.
+spec fn is_group_of(favored: Size?, group: Size?, candidates: [Candidates], gap: Plan) -> Bool {
+  job = favored else return group is none
+  group == 0 and candidates.size > 0 and offers(candidates[0], gap, job) and gap.is_undecided(job)
+}
+
+proof fn draws_on_favored(
+  gap: Plan,
+  plan: Plan,
+  candidates: [Candidates],
+  favored: Size?,
+  group: Size?,
+) {
+  require plan.builds_on(gap), has_favored(plan, favored)
+  require is_group_of(favored, group, candidates, gap)
+  claim counts(placements_of(plan, gap, candidates), group)
 }
 
 proof fn stays_above(
