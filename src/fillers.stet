@@ -53,32 +53,46 @@ pub fn propose(gap: Plan, earlier: [[Start]], favored: Size?, max_steps: Int) ->
   Proposal { fillers: as_starts(best, candidates), fewest_idle: gap.idle_cores() - most_cores }
 }
 
+// Each stage of the search gets one step in so many, and together they get them all. The shares
+// are rough, but changing one changes the answer for any queue that runs out of steps.
+table Stage | one_in: Int {
+  repacking | 2   // On a large cluster it makes most of the gain.
+  ceiling   | 4   // It searches every machine, and one that it can't finish counts as full.
+  sharing   | 16  // It only chooses among ten jobs, and most queues have no use for it.
+  packing   | 16  // It seldom finishes a large cluster, and on a small one it gets spare steps too.
+  swapping  | 8   // It needs many rounds, but each places a job in just one way.
+}
+
+fn Stage.share_of(self, max_steps: Int) -> Int { max_steps / @one_in }
+
 // Returns the best set that it finds, beginning with `guess`, and the most cores that any could
 // use. Only the sets that have the job that the stock needs count, and `guess` has to be one.
 fn search(stock: Stock, guess: [Filler], max_steps: Int) -> (List<Filler>, Int) {
   claim is_ceiling_for(stock.rooms, stock.supplies, result.1, stock.needed())
     and result.1 <= idle_in(stock.rooms)
 
-  var steps = max_steps / 2
-  var best = repacking.improve(stock, guess, edit steps)
-  var most_cores = ceiling.most_cores(stock.rooms, stock.supplies, max_steps / 4)
+  var repacking_steps = Stage.repacking.share_of(max_steps)
+  var best = repacking.improve(stock, guess, edit repacking_steps)
 
-  // Most queues have no use for sharing, and leave its steps to the next search.
-  var shared_steps = max_steps / 16
-  best = sharing.improve(stock, best, most_cores, edit shared_steps)
+  ceiling_steps = Stage.ceiling.share_of(max_steps)
+  var most_cores = ceiling.most_cores(stock.rooms, stock.supplies, ceiling_steps)
+
+  var sharing_steps = Stage.sharing.share_of(max_steps)
+  best = sharing.improve(stock, best, most_cores, edit sharing_steps)
+
+  // A search of the whole cluster settles it, if that can finish. So it also gets the steps that
+  // repacking and sharing have left.
   cores = stock.cores_of(best)
-
-  // A search of the whole cluster settles it, if that can finish.
   if cores < most_cores {
-    steps += shared_steps + max_steps / 16
-    outcome = packing.pack(stock.rooms, stock.supplies, cores, edit steps, stock.needed())
+    var packing_steps = Stage.packing.share_of(max_steps) + repacking_steps + sharing_steps
+    outcome = packing.pack(stock.rooms, stock.supplies, cores, edit packing_steps, stock.needed())
     if outcome.fillers is some(better) { best = better }
     if outcome.is_finished { most_cores = outcome.cores }
   }
 
   // If it couldn't finish, it may have spent all its steps on where to put one wide job.
-  steps = max_steps / 8
-  (swapping.improve(stock, best, most_cores, edit steps), most_cores)
+  var swapping_steps = Stage.swapping.share_of(max_steps)
+  (swapping.improve(stock, best, most_cores, edit swapping_steps), most_cores)
 }
 
 // The waiting jobs of one shape, oldest first, unless one is favored.

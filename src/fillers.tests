@@ -18,3 +18,7 @@ test "a job that's needed is never dropped, however soon the search stops" {
   expect best.any(filler => filler.supply == 0)
   if max_steps == 1_000_000 { expect stock.cores_of(best) == 8 * machine_count - 3 * width }
 }
+
+test "the stages share out all of the steps" {
+  expect Stage.all.sum(stage => stage.share_of(1_000_000)) == 1_000_000
+}
