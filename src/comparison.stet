@@ -9,9 +9,8 @@ pub type Comparison {
   pub readonly gap: Plan,  // The reservation and the jobs that start in turn, with no fillers.
   pub readonly first_fit: Plan,
   pub readonly chosen: Plan,
-  pub readonly fewest_idle: Int,          // No choice can leave fewer cores idle than this.
-  pub readonly favor: Favor? = none,      // None unless favoring a job changed the new choice.
-  pub readonly refusal: Refusal? = none,  // None unless a favor was turned down.
+  pub readonly fewest_idle: Int,  // No choice can leave fewer cores idle than this.
+  pub readonly favor: Favor = :unneeded,
 }
   // **Rule 6.** The oldest job that has to wait gets the earliest start that there is.
   claim is_fair(@gap)
@@ -25,18 +24,17 @@ pub type Comparison {
   // If no cores are gained, every job keeps its place, unless that would keep a favored job out.
   claim if idle_in(@chosen.rooms) == idle_in(@first_fit.rooms) {
     @chosen.starts == @first_fit.starts
-      or (@favor is some(favor) and not has_start(@first_fit, favor.job))
+      or (@favor is :granted(job, _) and not has_start(@first_fit, job))
   }
 
   // A job that's said to be favored does start.
-  claim if @favor is some(favor) { has_start(@chosen, favor.job) }
+  claim if @favor is :granted(job, _) { has_start(@chosen, job) }
 
   // **Rule 9.** A job that's turned down does wait. If that's called certain, then every choice
   // with the job leaves more cores idle than the old one.
-  claim if @refusal is some(refusal) {
-    not has_start(@chosen, refusal.job)
-      and (not refusal.is_certain
-        or @gap.leaves_at_least_with(refusal.job, idle_in(@first_fit.rooms) + 1))
+  claim if @favor is :refused(job, is_certain) {
+    not has_start(@chosen, job)
+      and (not is_certain or @gap.leaves_at_least_with(job, idle_in(@first_fit.rooms) + 1))
   }
 
   // **Rule 4.** No job waits when there is still room to start it.
@@ -46,16 +44,14 @@ pub type Comparison {
   claim @gap.leaves_at_least(@fewest_idle)
   claim 0 <= @fewest_idle <= idle_in(@chosen.rooms)
 
-pub data Favor {
-  job: Size,
-  cost: Int,  // How many more cores are idle than without it.
-}
-
-// A favor that was turned down, since the best set that was found with the job would break rule 3.
-pub data Refusal {
-  job: Size,
-  is_certain: Bool,  // Every set with the job would. Otherwise the search reached its limit.
-}
+pub type Favor =
+  // No job was favored, or other fillers didn't get its room.
+  | unneeded
+  // The job starts, and `cost` more cores are idle than without the favor.
+  | granted(job: Size, cost: Int)
+  // The best set that was found with the job would break rule 3. If that `is_certain`, every set
+  // with the job would, and otherwise the search reached its limit.
+  | refused(job: Size, is_certain: Bool)
 
 spec fn has_start(plan: Plan, job: Size) -> Bool { plan.starts.any(start => start.job == job) }
 
@@ -85,15 +81,14 @@ pub table OldSchedulerFault | message: Str {
 pub fn compare(queue: Queue, max_steps: Int, favored: Size? = none) -> Comparison {
   claim if succeeds { result.gap.queue.value == queue }
 
-  // **Rule 9.** A favored job that would have fitted the gap alone starts, or else gets a
-  // refusal.
+  // **Rule 9.** A favored job that would have fitted the gap alone starts, or is turned down.
   claim if succeeds and favored is some(job) and result.gap.can_start(job) {
-    has_start(result.chosen, job) or result.refusal?.job == job
+    has_start(result.chosen, job) or (result.favor is :refused(refused, _) and refused == job)
   }
 
   plain = compare_with(OldScheduler.schedule(queue), queue, max_steps)
   job = favored else return plain
-  plain.favoring(job, max_steps) else plain
+  plain.favoring(job, max_steps)
 }
 
 fn compare_with(old_choice: OldChoice, queue: Queue, max_steps: Int) -> Comparison {
@@ -104,6 +99,8 @@ fn compare_with(old_choice: OldChoice, queue: Queue, max_steps: Int) -> Comparis
       and result.gap.starts == old_choice.front.in_turn
       and result.first_fit.starts == old_choice.front.in_turn + old_choice.fillers
   }
+
+  claim if succeeds { result.favor is :unneeded }
 
   reserved =
     Plan.new(Frozen.of(queue), old_choice.front.reservation) else fail OldSchedulerFault.reservation
@@ -121,31 +118,28 @@ fn compare_with(old_choice: OldChoice, queue: Queue, max_steps: Int) -> Comparis
   Comparison { gap, first_fit, chosen, fewest_idle: proposal.fewest_idle }
 }
 
-// Makes the new choice again, with the job among the fillers. Returns none if other fillers didn't
-// get its room. If the best set that's found would break rule 3, the choice stays as it was.
-fn Comparison.favoring(self, job: Size, max_steps: Int) -> Comparison? {
-  require job < @gap.queue.waiting.size
+// Makes the new choice again with the job among the fillers, if other fillers got its room. If the
+// best set that's found would break rule 3, the choice stays as it was.
+fn Comparison.favoring(take self, job: Size, max_steps: Int) -> Comparison {
+  require job < @gap.queue.waiting.size, @favor is :unneeded
 
   // **Rule 8.** The old choice, the reservation and the jobs that start in turn are untouched.
-  claim if result is some(favored) { favored.gap == @gap and favored.first_fit == @first_fit }
+  claim result.gap == old @gap and result.first_fit == old @first_fit
 
   // Only a job that was passed over is favored. Then it starts, or is turned down at no one's cost.
-  spec is_passed_over = @gap.can_start(job) and not has_start(@chosen, job)
-  claim (result is not none) == is_passed_over
-  claim if result is some(favored) {
-    if favored.refusal is some(refusal) {
-      refusal.job == job and favored.chosen == @chosen and favored.favor == @favor
-    } else {
-      has_start(favored.chosen, job) and favored.favor?.job == job
-    }
+  spec is_passed_over = (old @gap).can_start(job) and not has_start(old @chosen, job)
+  claim match result.favor {
+    :unneeded => not is_passed_over and result == old self
+    :granted(granted, _) => is_passed_over and granted == job and has_start(result.chosen, job)
+    :refused(refused, _) => is_passed_over and refused == job and result.chosen == old @chosen
   }
 
   // A job that the old choice would have started is never turned down.
-  claim if result is some(favored) and has_start(@first_fit, job) { favored.refusal is none }
+  claim if has_start(old @first_fit, job) { result.favor is not :refused(_, _) }
 
   proof starts_are_decided(@chosen, job)
   proof starts_are_decided(@first_fit, job)
-  if not @gap.can_start(job) or not @chosen.is_undecided(job) { return none }
+  if not @gap.can_start(job) or not @chosen.is_undecided(job) { return self }
 
   in_turn = @gap.starts.size
   earlier = [@chosen.starts[in_turn..], @first_fit.starts[in_turn..]]
@@ -160,11 +154,11 @@ fn Comparison.favoring(self, job: Size, max_steps: Int) -> Comparison? {
   top_up(edit chosen)
   if chosen.idle_cores() > @first_fit.idle_cores() {
     is_certain = proposal.fewest_idle > @first_fit.idle_cores()
-    return Comparison { ..self, refusal: Refusal { job, is_certain } }
+    return Comparison { ..self, favor: :refused(job, is_certain) }
   }
 
-  favor = Favor { job, cost: chosen.idle_cores() - @chosen.idle_cores() }
-  Comparison { ..self, chosen, favor, refusal: none }
+  cost = chosen.idle_cores() - @chosen.idle_cores()
+  Comparison { ..self, chosen, favor: :granted(job, cost) }
 }
 
 // Starts whatever still fits, which a search that was cut short may have missed.

@@ -376,8 +376,9 @@ test "a favored job gets the best set that has it, unless that's worse than the 
 
       others = left_waiting(plain.gap).filter(other => other != job)
       fewest_idle = model_of(plain.gap).fewest_idle_with(job, others) else panic("it fits alone")
-      favor = favored.favor else {
-        expect favored.refusal?.job == index and Comparison { ..favored, refusal: none } == plain
+      :granted(_, cost) = favored.favor else {
+        expect favored.favor is :refused(refused, _) and refused == index
+        expect Comparison { ..favored, favor: :unneeded } == plain
         expect fewest_idle > old_idle or max_steps < plenty
         turned_down += 1
         continue
@@ -391,9 +392,9 @@ test "a favored job gets the best set that has it, unless that's worse than the 
       if max_steps < plenty { continue }
 
       expect chosen.idle_cores() == fewest_idle
-      expect favor.cost == fewest_idle - plain.chosen.idle_cores() == favored.most_missed()
+      expect cost == fewest_idle - plain.chosen.idle_cores() == favored.most_missed()
       if fewest_idle == old_idle { tied += 1 }
-      if favor.cost > 0 { costly += 1 }
+      if cost > 0 { costly += 1 }
     }
   }
 
@@ -432,7 +433,7 @@ test "a favor is still granted, and is no worse, when the jobs and the cluster a
     times = [2, 3, 5, 12, 40][seed % 5]
     for job in 0..small.waiting.size {
       narrow = compare(small, plenty, favored: job)
-      if narrow.favor is none { continue }
+      if narrow.favor is not :granted(_, _) { continue }
 
       wide = compare(widened(small, times), 10 * plenty, favored: job).chosen
       expect not wide.is_undecided(job) and wide.idle_cores() <= times * narrow.chosen.idle_cores()

@@ -136,7 +136,7 @@ test "with a favor, the new play agrees with the model and keeps its dates, and 
       expect play.starts.any(start => start.job == job and start.at == minute)
     }
 
-    if now.favor is not none {
+    if now.favor is :granted(_, _) {
       changed_now += 1
     } else if play.starts != plain.chosen.starts {
       changed_later += 1

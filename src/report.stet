@@ -71,8 +71,8 @@ fn reservation_line(gap: Plan) -> Text {
 }
 
 fn new_title(comparison: Comparison) -> Text {
-  favor = comparison.favor else return "New choice, as a set"
-  "New choice, favoring {comparison.chosen.queue.waiting[favor.job].name}"
+  :granted(job, _) = comparison.favor else return "New choice, as a set"
+  "New choice, favoring {comparison.chosen.queue.waiting[job].name}"
 }
 
 fn choice(title: Str, plan: Plan, gap: Plan) -> Text {
@@ -101,7 +101,7 @@ fn verdict(comparison: Comparison) -> Text {
   at_most = comparison.most_missed().with_noun("more core")
 
   // If the favor accounts for them all, the choice without it was the best possible.
-  if comparison.favor?.cost == comparison.most_missed() {
+  if comparison.favor is :granted(_, cost) and cost == comparison.most_missed() {
     return "{outcome} Without the favor, another choice might use up to {at_most}.\n"
   }
 
@@ -110,14 +110,14 @@ fn verdict(comparison: Comparison) -> Text {
 
 // It's empty unless a favor was turned down.
 fn refusal_line(comparison: Comparison) -> Text {
-  refusal = comparison.refusal else return ""
-  why = if refusal.is_certain {
+  :refused(job, is_certain) = comparison.favor else return ""
+  why = if is_certain {
     "Every choice with it leaves more cores idle than the old one."
   } else {
     "The search reached its limit, and more --effort may help."
   }
 
-  "The favor for {comparison.chosen.queue.waiting[refusal.job].name} is turned down. {why}\n"
+  "The favor for {comparison.chosen.queue.waiting[job].name} is turned down. {why}\n"
 }
 
 fn waiting_rows(comparison: Comparison) -> List<List<Text>> {
