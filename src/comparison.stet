@@ -109,13 +109,8 @@ fn compare_with(old_choice: OldChoice, queue: Queue, max_steps: Int) -> Comparis
   if not reserves_earliest(gap) { fail OldSchedulerFault.late }
   first_fit = gap.extended(old_choice.fillers) else fail OldSchedulerFault.filler
 
-  proposal = fillers.propose(gap, [old_choice.fillers[..]], none, max_steps)
-  found = gap.extended(proposal.fillers) else panic("the search only proposes fillers that fit")
-
-  // No job loses the place that first-fit gave it unless that puts more cores to work.
-  var chosen = if found.idle_cores() < first_fit.idle_cores() { found } else { first_fit }
-  top_up(edit chosen)
-  Comparison { gap, first_fit, chosen, fewest_idle: proposal.fewest_idle }
+  (chosen, fewest_idle) = choose(gap, first_fit, [old_choice.fillers[..]], none, max_steps)
+  Comparison { gap, first_fit, chosen, fewest_idle }
 }
 
 // Makes the new choice again with the job among the fillers, if other fillers got its room. If the
@@ -138,27 +133,57 @@ fn Comparison.favoring(take self, job: Size, max_steps: Int) -> Comparison {
   claim if has_start(old @first_fit, job) { result.favor is not :refused(_, _) }
 
   proof starts_are_decided(@chosen, job)
-  proof starts_are_decided(@first_fit, job)
   if not @gap.can_start(job) or not @chosen.is_undecided(job) { return self }
 
   in_turn = @gap.starts.size
   earlier = [@chosen.starts[in_turn..], @first_fit.starts[in_turn..]]
-  proposal = fillers.propose(@gap, earlier, job, max_steps)
-  found = @gap.extended(proposal.fillers) else panic("the search only proposes fillers that fit")
-  if found.is_undecided(job) { panic("the search keeps the favored job") }
-
-  does_old_stand =
-    not @first_fit.is_undecided(job) and @first_fit.idle_cores() <= found.idle_cores()
-  var chosen = if does_old_stand { @first_fit } else { found }
-  proof starts_are_decided(chosen, job)
-  top_up(edit chosen)
+  (chosen, fewest_idle) = choose(@gap, @first_fit, earlier, job, max_steps)
   if chosen.idle_cores() > @first_fit.idle_cores() {
-    is_certain = proposal.fewest_idle > @first_fit.idle_cores()
+    is_certain = fewest_idle > @first_fit.idle_cores()
     return Comparison { ..self, favor: :refused(job, is_certain) }
   }
 
   cost = chosen.idle_cores() - @chosen.idle_cores()
   Comparison { ..self, chosen, favor: :granted(job, cost) }
+}
+
+// Makes the new choice, with the `favored` job if there is one. The search begins from the best of
+// the `earlier` sets of fillers. Also returns a number of cores that any such choice leaves idle.
+fn choose(
+  gap: Plan,
+  first_fit: Plan,
+  earlier: [[Start]],
+  favored: Size?,
+  max_steps: Int,
+) -> (Plan, Int) {
+  proved require first_fit.builds_on(gap)
+  require if favored is some(job) { job < gap.queue.waiting.size and gap.can_start(job) }
+
+  claim result.0.builds_on(gap)
+  claim every job in 0..gap.queue.waiting.size { not result.0.can_start(job) }
+  claim match favored {
+    none => result.1 >= 0 and gap.leaves_at_least(result.1)
+    some(job) => has_start(result.0, job) and gap.leaves_at_least_with(job, result.1)
+  }
+
+  // Unless the old choice leaves the favored job out, it stands or is beaten.
+  claim (favored is some(job) and not has_start(first_fit, job))
+    or idle_in(result.0.rooms) < idle_in(first_fit.rooms)
+    or (idle_in(result.0.rooms) == idle_in(first_fit.rooms) and result.0.starts == first_fit.starts)
+
+  proposal = fillers.propose(gap, earlier, favored, max_steps)
+  found = gap.extended(proposal.fillers) else panic("the search only proposes fillers that fit")
+  if leaves_out(found, favored) { panic("the search keeps the favored job") }
+
+  // A job only loses the place that first-fit gave it to the favor, or to put more cores to work.
+  is_better = leaves_out(first_fit, favored) or found.idle_cores() < first_fit.idle_cores()
+  var chosen = if is_better { found } else { first_fit }
+  top_up(edit chosen)
+  (chosen, proposal.fewest_idle)
+}
+
+fn leaves_out(plan: Plan, favored: Size?) -> Bool {
+  favored is some(job) and plan.is_undecided(job)
 }
 
 // Starts whatever still fits, which a search that was cut short may have missed.
