@@ -14,32 +14,34 @@ import ./queue { Count, Positive, Queue, Reservation, RunningJob, Start }
 
 part proofs/playing, proofs/reserving
 
+// How to play a queue forward. Here a job is a position in the saved queue's waiting jobs.
+pub data Outlook {
+  minutes: Positive,
+  max_steps: Int,         // For the search at each minute after 0.
+  favored: Size? = none,  // The new play favors this job at those minutes.
+}
+
+// What's asked about. For one job, each play stops as soon as that job's outcome is known.
+pub type Scope = whole_queue | one_job(Size)
+
 pub data Forecast { minutes: Positive, first_fit: Play, chosen: Play }
 
-// `now` decides minute 0, and the search has `max_steps` at each later minute. At those, the
-// new play favors the `favored` job, which is a position in the saved queue's waiting jobs. So is
-// `watched`. If it's given, each play stops once that job's outcome is known, and so is only of use
-// for that job.
-pub fn forecast(
-  now: Comparison,
-  minutes: Positive,
-  max_steps: Int,
-  favored: Size? = none,
-  watched: Size? = none,
-) -> Forecast {
+// `now` decides minute 0.
+pub fn forecast(now: Comparison, outlook: Outlook, scope: Scope = :whole_queue) -> Forecast {
   claim if succeeds {
     result.first_fit.queue == now.gap.queue and result.chosen.queue == now.gap.queue
   }
 
   claim if succeeds {
-    result.first_fit.keeps_promises(now, minutes, watched)
-      and result.chosen.keeps_promises(now, minutes, watched)
+    result.first_fit.keeps_promises(now, outlook.minutes, scope)
+      and result.chosen.keeps_promises(now, outlook.minutes, scope)
   }
 
+  without_search = Outlook { minutes: outlook.minutes, max_steps: 0 }
   Forecast {
-    minutes,
-    first_fit: play_out(now, :first_fit, minutes, watched, max_steps: 0),  // It needs no search.
-    chosen: play_out(now, :chosen, minutes, watched, max_steps, favored),
+    minutes: outlook.minutes,
+    first_fit: play_out(now, without_search, scope, :first_fit),
+    chosen: play_out(now, outlook, scope, :chosen),
   }
 }
 
@@ -78,8 +80,8 @@ pub type Play {
 
 // **Rule 1.** A job that's given a reserved start, now or later, starts at that very minute. If
 // that's beyond the play's end, it doesn't start.
-spec fn Play.keeps_promises(self, now: Comparison, minutes: Int, watched: Size?) -> Bool {
-  end = if watched is some(job) and @is_settled(job) { @minute } else { minutes }
+spec fn Play.keeps_promises(self, now: Comparison, minutes: Int, scope: Scope) -> Bool {
+  end = if scope is :one_job(job) and @knows_outcome_of(job) { @minute } else { minutes }
   @has_promised(now.gap.reservation) and every promise in @promises {
     if promise.at <= end {
       @starts.any(start => start.job == promise.job and start.at == promise.at)
@@ -133,18 +135,12 @@ spec fn timed_load(
   })
 }
 
-fn play_out(
-  now: Comparison,
-  choice: Choice,
-  minutes: Positive,
-  watched: Size?,
-  max_steps: Int,
-  favored: Size? = none,
-) -> Play {
+fn play_out(now: Comparison, outlook: Outlook, scope: Scope, choice: Choice) -> Play {
   claim if succeeds {
-    result.queue == now.gap.queue and result.keeps_promises(now, minutes, watched)
+    result.queue == now.gap.queue and result.keeps_promises(now, outlook.minutes, scope)
   }
 
+  Outlook { minutes, max_steps, favored } = outlook
   var plan = choice.plan_in(now), play = Play(plan), minute: Count = 0
   spec var gap = now.gap
   loop {
@@ -160,7 +156,7 @@ fn play_out(
 
     play.follow(plan, minute, proof_only(gap))
     prove play.has_promised(now.gap.reservation)
-    if watched is some(job) and play.is_settled(job) { return play }
+    if scope is :one_job(job) and play.knows_outcome_of(job) { return play }
 
     // Without a reservation, every job that could ever run has started.
     reserved = plan.reservation else return play
@@ -219,7 +215,7 @@ fn Play.queue_at(self, minute: Count) -> Queue {
 fn Play.place_in_line(self, job: Size?) -> Size? { @waiting.find(try job) }
 
 // Whether the job has started, or never can. No later minute could change what becomes of it.
-fn Play.is_settled(self, job: Size) -> Bool {
+fn Play.knows_outcome_of(self, job: Size) -> Bool {
   not @waiting.has(job) or not fits_when_empty(@queue, job)
 }
 

@@ -15,7 +15,7 @@ fn play_of(
   max_steps: Int = plenty,
   favored: Size? = none,
 ) -> Play {
-  both = forecast(compare(queue, plenty, favored), minutes, max_steps, favored)
+  both = forecast(compare(queue, plenty, favored), Outlook { minutes, max_steps, favored })
   match choice {
     :first_fit => both.first_fit
     :chosen => both.chosen
@@ -89,7 +89,7 @@ test "each play agrees with a model that ticks through every minute" {
     queue = random_queue(u64(seed), max_jobs: 12)
     minutes = [1, 3, 7, long_enough][seed % 4]
     max_steps = [0, 100, 10_000][seed % 3]
-    both = forecast(compare(queue, plenty), minutes, max_steps)
+    both = forecast(compare(queue, plenty), Outlook { minutes, max_steps })
     for (choice, play) in [(Choice.first_fit, both.first_fit), (Choice.chosen, both.chosen)] {
       model = modeled(queue, choice, minutes, max_steps)
       expect play.starts == model.starts and play.idle_core_minutes == model.idle_core_minutes
@@ -124,8 +124,9 @@ test "with a favor, the new play agrees with the model and keeps its dates, and 
     favored = Size(queue.waiting.size * (2 + seed % 3) / 5)
     max_steps = [0, 10_000][seed % 2]
     now = compare(queue, plenty, favored)
-    both = forecast(now, long_enough, max_steps, favored)
-    plain = forecast(compare(queue, plenty), long_enough, max_steps)
+    outlook = Outlook { minutes: long_enough, max_steps }
+    both = forecast(now, Outlook { ..outlook, favored })
+    plain = forecast(compare(queue, plenty), outlook)
     expect both.first_fit.starts == plain.first_fit.starts
     expect both.first_fit.idle_core_minutes == plain.first_fit.idle_core_minutes
 
@@ -167,5 +168,8 @@ test "a wrong answer from C at a later minute of either play is refused" {
   // Each play asks once, at minute 60.
   for _ in 0..each(0, 1) { OldScheduler.schedule.answer_next(right) }
   OldScheduler.schedule.answer_next(OldChoice { front, fillers: [] })
-  expect forecast(now, 60, plenty) fails OldSchedulerFault.out_of_turn
+  expect forecast(now, Outlook {
+    minutes: 60,
+    max_steps: plenty,
+  }) fails OldSchedulerFault.out_of_turn
 }

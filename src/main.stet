@@ -3,7 +3,7 @@ import cli
 import io
 import system
 import ./comparison { Comparison, OldSchedulerFault, compare }
-import ./forecast { Forecast, forecast }
+import ./forecast { Forecast, Outlook, Scope, forecast }
 import ./queue { Positive, Queue }
 import ./queue_file { InvalidQueue }
 import ./report { forecast_report, job_forecast, report, running_answer, waiting_answer }
@@ -52,9 +52,10 @@ fn Options.favored_in(self, queue: Queue) -> Size? {
 }
 
 // Returns none unless a forecast was asked for.
-fn Options.forecast_from(self, now: Comparison, watched: Size? = none) -> Forecast? {
-  later_steps = max(@effort / 100, 1) * steps_per_effort
-  forecast(now, try @forecast, later_steps, @favored_in(now.gap.queue), watched)
+fn Options.forecast_from(self, now: Comparison, scope: Scope = :whole_queue) -> Forecast? {
+  max_steps = max(@effort / 100, 1) * steps_per_effort
+  outlook = Outlook { minutes: try @forecast, max_steps, favored: @favored_in(now.gap.queue) }
+  forecast(now, outlook, scope)
 }
 
 fn report_on(file: cli.File, options: Options) -> Text {
@@ -73,7 +74,7 @@ fn answer_for(name: Str, queue: Queue, options: Options) -> Text {
 
   job = queue.waiting.find_where(job => job.name == name) else panic("the names were checked")
   now = compare(queue, options.max_steps(), options.favored_in(queue))
-  ahead = options.forecast_from(now, watched: job) else return waiting_answer(now, job)
+  ahead = options.forecast_from(now, :one_job(job)) else return waiting_answer(now, job)
   "{waiting_answer(now, job)}\n{job_forecast(ahead, job)}"
 }
 

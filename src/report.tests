@@ -1,5 +1,5 @@
 import ./comparison { compare }
-import ./forecast { forecast }
+import ./forecast { Outlook, forecast }
 import ./model { Model }
 import ./old_scheduler { Front, OldChoice, OldScheduler }
 import ./queue { Queue, Reservation }
@@ -140,7 +140,7 @@ test "a job that starts in turn is told so, as a filler is" {
 }
 
 fn forecast_text(queue: Queue, minutes: Int) -> Text {
-  forecast_report(forecast(compare(queue, 1_000), minutes, 1_000))
+  forecast_report(forecast(compare(queue, 1_000), Outlook { minutes, max_steps: 1_000 }))
 }
 
 test "`after` names running jobs first, and then the others by age and not by when they started" {
