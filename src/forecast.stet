@@ -12,7 +12,7 @@ import ./promises {
 }
 import ./queue { Count, Positive, Queue, Reservation, RunningJob, Start }
 
-part proofs/playing, proofs/reserving
+part outcomes, proofs/playing, proofs/reserving
 
 // How to play a queue forward. Here a job is a position in the saved queue's waiting jobs.
 pub data Outlook {
@@ -24,7 +24,7 @@ pub data Outlook {
 // What's asked about. For one job, each play stops as soon as that job's outcome is known.
 pub type Scope = whole_queue | one_job(Size)
 
-pub data Forecast { minutes: Positive, first_fit: Play, chosen: Play }
+pub type Forecast { pub readonly minutes: Positive, scope: Scope, first_fit: Play, chosen: Play }
 
 // `now` decides minute 0.
 pub fn forecast(now: Comparison, outlook: Outlook, scope: Scope = :whole_queue) -> Forecast {
@@ -40,6 +40,7 @@ pub fn forecast(now: Comparison, outlook: Outlook, scope: Scope = :whole_queue) 
   without_search = Outlook { minutes: outlook.minutes, max_steps: 0 }
   Forecast {
     minutes: outlook.minutes,
+    scope,
     first_fit: play_out(now, without_search, scope, :first_fit),
     chosen: play_out(now, outlook, scope, :chosen),
   }
@@ -60,10 +61,10 @@ pub data TimedStart { job: Size, machines: List<Size>, at: Count }
 // A reserved start, in the same terms.
 data Promise { job: Size, at: Size }
 
-pub type Play {
-  pub readonly queue: Frozen<Queue>,  // As it was saved.
-  pub readonly starts: List<TimedStart> = [],
-  pub readonly idle_core_minutes: i128 = 0,  // While a job that could run was waiting.
+type Play {
+  queue: Frozen<Queue>,  // As it was saved.
+  starts: List<TimedStart> = [],
+  idle_core_minutes: i128 = 0,  // While a job that could run was waiting.
   minute: Count = 0,  // The last at which jobs had a chance to start.
   promises: ProofOnly<List<Promise>> = proof_only([]),  // One for each plan's reservation.
   waiting: List<Size>,  // The jobs that haven't started, oldest first.

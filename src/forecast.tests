@@ -157,6 +157,15 @@ test "looking further ahead never changes a start" (seed: u64, choice: Choice, h
   }
 }
 
+test "a forecast for one job has that job's row, and no totals" (seed: u64) {
+  now = compare(random_queue(seed, max_jobs: 12), plenty)
+  outlook = Outlook { minutes: long_enough, max_steps: 300 }
+  for row in forecast(now, outlook).rows() {
+    alone = forecast(now, outlook, :one_job(row.job))
+    expect alone.rows() == [row] and alone.totals() is none
+  }
+}
+
 test "a wrong answer from C at a later minute of either play is refused" {
   now = compare(gap_with([]), plenty)
   front = Front { in_turn: [], reservation: none }

@@ -6,7 +6,7 @@ import ./comparison { Comparison, OldSchedulerFault, compare }
 import ./forecast { Forecast, Outlook, Scope, forecast }
 import ./queue { Positive, Queue }
 import ./queue_file { InvalidQueue }
-import ./report { forecast_report, job_forecast, report, running_answer, waiting_answer }
+import ./report { forecast_report, report, running_answer, waiting_answer }
 
 // Compares the old and the new choice of fillers for each saved queue, and says why the other jobs
 // have to wait. Jobs that end early or arrive later will change a forecast's times.
@@ -75,7 +75,7 @@ fn answer_for(name: Str, queue: Queue, options: Options) -> Text {
   job = queue.waiting.find_where(job => job.name == name) else panic("the names were checked")
   now = compare(queue, options.max_steps(), options.favored_in(queue))
   ahead = options.forecast_from(now, :one_job(job)) else return waiting_answer(now, job)
-  "{waiting_answer(now, job)}\n{job_forecast(ahead, job)}"
+  "{waiting_answer(now, job)}\n{forecast_report(ahead)}"
 }
 
 fn complain(exit_code: u8, message: Str) -> u8 {

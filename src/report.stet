@@ -1,10 +1,8 @@
 // Writes a comparison out for someone at the help desk.
 import unicode
 import ./comparison { Comparison }
-import ./fairness { fits_when_empty }
-import ./forecast { Forecast, Play, TimedStart }
+import ./forecast { Forecast, Outcome, Row, Tally, Totals }
 import ./plan { Plan }
-import ./positions { positions }
 import ./queue { Amount, Queue, RunningJob, Start, WaitingJob }
 import ./reasons { Reason, Wait, wait_of }
 

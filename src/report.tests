@@ -2,6 +2,7 @@ import ./comparison { compare }
 import ./forecast { Outlook, forecast }
 import ./model { Model }
 import ./old_scheduler { Front, OldChoice, OldScheduler }
+import ./positions { positions }
 import ./queue { Queue, Reservation }
 import ./samples { gap_with, machine, random_queue, running, waiting }
 
