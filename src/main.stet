@@ -2,9 +2,9 @@
 import cli
 import io
 import system
-import ./comparison { Comparison, OldSchedulerFault, compare }
-import ./forecast { Forecast, Outlook, Scope, forecast }
-import ./queue { Positive, Queue }
+import ./comparison { OldSchedulerFault, compare }
+import ./forecast { Outlook, Scope, forecast }
+import ./queue { Positive, Queue, RunningJob }
 import ./queue_file { InvalidQueue }
 import ./report { forecast_report, report, running_answer, waiting_answer }
 
@@ -28,54 +28,55 @@ Options is cli.Cli {
   job as "--job NAME"
 }
 
-data UnknownJobs { names: List<Text> }
-
 const steps_per_effort = 1_000_000
 
-fn Options.max_steps(self) -> Int { @effort * steps_per_effort }
+fn Options.steps_now(self) -> Int { @effort * steps_per_effort }
 
-// Fails unless the queue has each job that an option names.
-fn Options.check_names(self, queue: Queue) {
-  var names = [@job, @favor].filter_map(name => name).filter(name => not has_job(queue, name))
-  names.dedup()
-  if not names.is_empty() { fail UnknownJobs { names } }
-}
+// A forecast searches again at each minute in which a job ends, so those searches get far fewer.
+fn Options.steps_later(self) -> Int { max(@effort / 100, 1) * steps_per_effort }
 
-fn has_job(queue: Queue, name: Str) -> Bool {
-  queue.running.any(job => job.name == name) or queue.waiting.any(job => job.name == name)
-}
+// A job that an option names. A waiting one is a position in the queue's list.
+type NamedJob = running(RunningJob) | waiting(Size)
 
-// Returns none unless a job that's waiting is to be favored.
-fn Options.favored_in(self, queue: Queue) -> Size? {
-  name = try @favor
-  queue.waiting.find_where(job => job.name == name)
-}
+data UnknownJobs { names: List<Text> }
 
-// Returns none unless a forecast was asked for.
-fn Options.forecast_from(self, now: Comparison, scope: Scope = :whole_queue) -> Forecast? {
-  max_steps = max(@effort / 100, 1) * steps_per_effort
-  outlook = Outlook { minutes: try @forecast, max_steps, favored: @favored_in(now.gap.queue) }
-  forecast(now, outlook, scope)
+// Returns none if the option wasn't given, or if its name had to be added to the `unknown`.
+fn look_up(option: Text?, queue: Queue, edit unknown: List<Text>) -> NamedJob? {
+  name = try option
+  if queue.running.first_where(job => job.name == name) is some(job) { return :running(job) }
+  if queue.waiting.find_where(job => job.name == name) is some(job) { return :waiting(job) }
+  unknown.push_unique(name)
+  none
 }
 
 fn report_on(file: cli.File, options: Options) -> Text {
   queue = queue_file.parse(io.read(file.path()))
-  options.check_names(queue)
-  if options.job is some(name) { return answer_for(name, queue, options) }
-  now = compare(queue, options.max_steps(), options.favored_in(queue))
-  ahead = options.forecast_from(now) else return report(now)
-  "{report(now)}\n{forecast_report(ahead)}"
-}
 
-fn answer_for(name: Str, queue: Queue, options: Options) -> Text {
-  if queue.running.first_where(job => job.name == name) is some(running) {
-    return running_answer(running)
+  var unknown = List<Text>()
+  asked = look_up(options.job, queue, edit unknown)
+  favored: Size? = if look_up(options.favor, queue, edit unknown) is some(:waiting(job)) {
+    job
+  } else {
+    none
   }
 
-  job = queue.waiting.find_where(job => job.name == name) else panic("the names were checked")
-  now = compare(queue, options.max_steps(), options.favored_in(queue))
-  ahead = options.forecast_from(now, :one_job(job)) else return waiting_answer(now, job)
-  "{waiting_answer(now, job)}\n{forecast_report(ahead)}"
+  if not unknown.is_empty() { fail UnknownJobs { names: unknown } }
+
+  scope = match asked {
+    none => Scope.whole_queue
+    some(:waiting(job)) => Scope.one_job(job)
+    some(:running(job)) => return running_answer(job)
+  }
+
+  now = compare(queue, options.steps_now(), favored)
+  text = match scope {
+    :whole_queue => report(now)
+    :one_job(job) => waiting_answer(now, job)
+  }
+
+  minutes = options.forecast else return text
+  ahead = forecast(now, Outlook { minutes, max_steps: options.steps_later(), favored }, scope)
+  "{text}\n{forecast_report(ahead)}"
 }
 
 fn complain(exit_code: u8, message: Str) -> u8 {
