@@ -38,7 +38,7 @@ pub fn pack(
   claim to_beat <= result.cores <= max(to_beat, idle_in(rooms))
 
   var search = Search(rooms, supplies, needed, to_beat, steps)
-  is_finished = search.run(needed)
+  is_finished = search.run()
   steps = search.steps
   fillers = search.best.map(pieces => search.fillers_of(pieces))
   Outcome { fillers, cores: search.best_cores, is_finished }
@@ -62,6 +62,7 @@ type Search {
   rooms: List<Room>,
   kinds: List<Kind>,
   rests: List<Rest>,
+  needed: Size?,
   pieces: List<Piece> = [],
   cores: Int = 0,
   best: List<Piece>? = none,
@@ -121,6 +122,7 @@ fn Search.new(
     rooms,
     kinds,
     rests,
+    needed,
     best_cores: to_beat,
     steps: steps - supplies.size * rooms.size,
     root: proof_only(root_of(rooms, kinds)),
@@ -164,11 +166,11 @@ fn Rest.usable_cores(self, amount: Amount) -> Int {
 }
 
 // Returns false if the steps ran out.
-fn Search.run(edit self, needed: Size?) -> Bool {
+fn Search.run(edit self) -> Bool {
   proved require @is_on_path() and @pieces.is_empty()
   proved require @root.cores == 0 and @root.first == Piece { kind: 0, room: 0 }
-  proved require are_in_order(@root.kinds, needed)
-  claim if result { is_searched(old @root, @bar(), needed) }
+  proved require are_in_order(@root.kinds, @needed)
+  claim if result { is_searched(old @root, @bar(), old @needed) }
   claim old @best_cores <= @best_cores <= max(old @best_cores, old @root.idle)
 
   var from = Piece { kind: 0, room: 0 }, tried: Room? = none
@@ -178,7 +180,7 @@ fn Search.run(edit self, needed: Size?) -> Bool {
 
     if @next_piece(from, tried) is some(piece) {
       // The sets that have a job of the needed supply come before all the others.
-      if needed is some(supply) and @pieces.is_empty() and @kinds[piece.kind].supply != supply {
+      if @pieces.is_empty() and @needed is some(supply) and @kinds[piece.kind].supply != supply {
         proof needed_is_searched(@root, piece, @bar(), supply)
         return true
       }
