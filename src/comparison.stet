@@ -183,7 +183,12 @@ fn choose(
 }
 
 fn leaves_out(plan: Plan, favored: Size?) -> Bool {
-  favored is some(job) and plan.is_undecided(job)
+  claim result
+    == (favored is some(job) and not has_start(plan, job) and plan.reservation?.job != job)
+
+  job = favored else return false
+  proof starts_are_decided(plan, job)
+  plan.is_undecided(job)
 }
 
 // Starts whatever still fits, which a search that was cut short may have missed.

@@ -45,6 +45,8 @@ pub fn Stock.needed(self) -> Size? {
 pub fn Stock.shape_of(self, filler: Filler) -> Shape { @supplies[filler.supply].shape }
 
 pub fn Stock.cores_of(self, fillers: [Filler]) -> Int {
+  claim result >= 0
+
   fillers.sum(filler => @shape_of(filler).cores())
 }
 
