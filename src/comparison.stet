@@ -55,10 +55,6 @@ pub type Favor =
 
 spec fn has_start(plan: Plan, job: Size) -> Bool { plan.starts.any(start => start.job == job) }
 
-proof fn starts_are_decided(plan: Plan, job: Size) {
-  claim plan.is_undecided(job) == (not has_start(plan, job) and plan.reservation?.job != job)
-}
-
 // No job that could run is left waiting, in either choice, unless the reserved start is its own or
 // an older job's. So there's always a start for rule 1 to protect, and it's the right one.
 pub proof fn oldest_is_served(comparison: Comparison, plan: Plan, job: Size) {
@@ -132,8 +128,7 @@ fn Comparison.favoring(take self, job: Size, max_steps: Int) -> Comparison {
   // A job that the old choice would have started is never turned down.
   claim if has_start(old @first_fit, job) { result.favor is not :refused(_, _) }
 
-  proof starts_are_decided(@chosen, job)
-  if not @gap.can_start(job) or not @chosen.is_undecided(job) { return self }
+  if not @gap.can_start(job) or not leaves_out(@chosen, job) { return self }
 
   in_turn = @gap.starts.size
   earlier = [@chosen.starts[in_turn..], @first_fit.starts[in_turn..]]
@@ -187,7 +182,6 @@ fn leaves_out(plan: Plan, favored: Size?) -> Bool {
     == (favored is some(job) and not has_start(plan, job) and plan.reservation?.job != job)
 
   job = favored else return false
-  proof starts_are_decided(plan, job)
   plan.is_undecided(job)
 }
 

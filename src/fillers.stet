@@ -18,7 +18,7 @@ part proofs/fillers
 
 pub data Proposal {
   fillers: List<Start>,
-  fewest_idle: Int,  // No set that has the favored job, if any, can leave fewer cores idle.
+  fewest_idle: Int,  // No set leaves fewer cores idle, unless it lacks the favored job.
 }
 
 // Proposes fillers that include the `favored` job, if there is one. The search begins from the
