@@ -1,9 +1,7 @@
 import ./comparison { OldSchedulerFault }
 import ./old_scheduler { Front, OldChoice, OldScheduler }
 import ./queue { Start }
-import ./samples { gap_with, random_queue }
-
-const plenty = 1_000_000
+import ./samples { gap_with, plenty, random_queue }
 
 // Every job in a random queue has ended by this minute.
 const long_enough = 100

@@ -4,6 +4,9 @@ import ./positions { positions }
 import ./queue { Amount, Count, Machine, Positive, Queue, RunningJob, WaitingJob }
 import ./stock { Shape, Supply }
 
+// Enough steps for the search to finish on any random queue of the default size.
+pub const plenty = 1_000_000
+
 pub fn machine(name: Str, cores: Count, memory: Count) -> Machine {
   Machine { name, capacity: Amount { cores, memory } }
 }

@@ -1,4 +1,4 @@
-// comparison.tests checks that these sets fit, and that they're found on larger clusters.
+// search_quality.tests checks that these sets fit, and that they're found on larger clusters.
 import ./queue { Amount }
 import ./samples { supply }
 import ./stock { Supply }
