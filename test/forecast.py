@@ -9,13 +9,10 @@ import random
 import re
 import time
 
-from large import Schedule, counter, duration, generate, noun, report_on
-
-
-def rows_of(text, title):
-    return [re.split("  +", row.strip())
-            for section in text.split("\n\n") if section.startswith(title)
-            for row in section.splitlines()[1:]]
+from helpers.program import report_on, rows_of
+from helpers.queues import generate
+from helpers.schedule import Schedule, counter
+from helpers.wording import duration, noun
 
 
 def could_run(queue, job):
