@@ -82,6 +82,7 @@ fn Layout.repack(edit self, group: Set<Size>, edit rng: random.Rng, edit steps: 
   released = @release(group)
   before = @left.cores_of(released)
   var offered = released.map(filler => filler.supply)
+  offered.reserve(supplies_per_round)
   for _ in 0..supplies_per_round { offered.push(rng.below(@left.supplies.size)) }
   offered.sort()
   offered.dedup()
